@@ -1,0 +1,14 @@
+// Short ways to write graphs and paths. Each node's name is one character, so "sab" is a path.
+
+import testwalks { FlowGraph, Steps }
+
+pub fn steps(word: Str) -> Steps { word.char_list().map(letter => "{letter}") }
+
+pub fn sequences(words: Str) -> List<Steps> { words.words().map(word => steps(word)) }
+
+pub fn spelled(paths: [Steps]) -> Text { paths.map(path => path.join("")).join(" ") }
+
+// As in flow("sa af", "s", "f").
+pub fn flow(edges: Str, starts: Str, finishes: Str) -> FlowGraph {
+  FlowGraph.new(sequences(edges).map(edge => (edge[0], edge[1])), steps(starts), steps(finishes))
+}
