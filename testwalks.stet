@@ -1,4 +1,4 @@
-// Lists the edge pairs of a flow graph.
+// Lists the edge pairs and prime paths of a flow graph.
 
 pub module
 
@@ -31,6 +31,8 @@ BadGraph is Shown {
   }
 }
 
+pub type TooManyPaths = paths.TooManyPaths
+
 // Each edge leads from its first name to its second. Anything that's given twice counts once.
 pub fn FlowGraph.new(edges: [(Text, Text)], starts: [Text], finishes: [Text]) -> FlowGraph
     fails BadGraph {
@@ -61,6 +63,15 @@ pub fn FlowGraph.new(edges: [(Text, Text)], starts: [Text], finishes: [Text]) ->
 // Returns every path of two edges, as its three nodes.
 pub fn FlowGraph.edge_pairs(self) -> List<Steps> {
   paths.edge_pairs(@links).map(path => @named(path))
+}
+
+// Returns the loop-free paths and simple loops that aren't part of any longer one. A loop ends with
+// the node that it began at, and is listed once from each of its nodes.
+//
+// Their number can be exponential in the graph's size. To bound the time and memory, pass
+// `search_limit`, which is how many loop-free paths the search may try.
+pub fn FlowGraph.prime_paths(self, search_limit: Size? = none) -> List<Steps> fails TooManyPaths {
+  paths.prime_paths(@links, search_limit).map(path => @named(path))
 }
 
 fn FlowGraph.named(self, path: [Int]) -> Steps { path.map(node => @names.key_at(node)) }

@@ -1,14 +1,21 @@
 // Short ways to write graphs and paths. Each node's name is one character, so "sab" is a path.
 
 import testwalks { FlowGraph, Steps }
+import ./model { World }
 
 pub fn steps(word: Str) -> Steps { word.char_list().map(letter => "{letter}") }
 
 pub fn sequences(words: Str) -> List<Steps> { words.words().map(word => steps(word)) }
 
-pub fn spelled(paths: [Steps]) -> Text { paths.map(path => path.join("")).join(" ") }
+pub fn words_of(paths: [Steps]) -> List<Text> { paths.map(path => path.join("")) }
+
+pub fn spelled(paths: [Steps]) -> Text { words_of(paths).join(" ") }
 
 // As in flow("sa af", "s", "f").
 pub fn flow(edges: Str, starts: Str, finishes: Str) -> FlowGraph {
   FlowGraph.new(sequences(edges).map(edge => (edge[0], edge[1])), steps(starts), steps(finishes))
+}
+
+pub fn flow_of(world: World) -> FlowGraph {
+  flow(world.edges.join(" "), world.starts, world.finishes)
 }

@@ -1,0 +1,36 @@
+import random
+import testwalks { FlowGraph, TooManyPaths }
+import ./helpers { flow, flow_of, spelled, words_of }
+import ./model
+
+test "the prime paths of a while loop" {
+  expect spelled(flow("sa ab ba af", "s", "f").prime_paths()) == "sab saf aba bab baf"
+}
+
+// This is the worked example in Ammann and Offutt's Introduction to Software Testing.
+test "the prime paths of the textbook's graph" {
+  primes = flow("01 04 12 15 23 31 44 46 56", "0", "6").prime_paths()
+  expect words_of(primes).sorted() == ["0123", "0156", "046", "1231", "2312", "23156", "3123", "44"]
+}
+
+test "a node with no edges is a prime path" {
+  expect spelled(flow("sf", "sa", "fa").prime_paths()) == "sf a"
+}
+
+test "the search stops at its limit" {
+  triangle = flow("ab bc ca", "a", "c")
+  expect spelled(triangle.prime_paths(search_limit: 9)) == "abca bcab cabc"
+  expect triangle.prime_paths(search_limit: 8) fails TooManyPaths { search_limit: 8 }
+}
+
+test "a long chain takes a short search" {
+  chain = FlowGraph.new(List.filled_by(50_000, n => ("{n}", "{n + 1}")), ["0"], ["50000"])
+  expect chain.prime_paths(search_limit: 100_001).map(path => path.size) == [50_001]
+}
+
+test "the lists match the model's" (seed: u64) {
+  var rng = random.new(seed)
+  world = model.random_world(edit rng, 7)
+  expect words_of(flow_of(world).edge_pairs()).sorted() == world.edge_pairs().sorted()
+  expect words_of(flow_of(world).prime_paths()).sorted() == world.prime_paths().sorted()
+}
