@@ -2,8 +2,12 @@
 
 pub module
 
+part planning
+
 import graph { Graph }
 import ./engine/paths { NodePath }
+import ./engine/survey
+import ./engine/tracker { Course, Tracker }
 
 // The names of some nodes, in the order in which they're visited.
 pub type Steps = List<Text>
@@ -75,6 +79,10 @@ pub fn FlowGraph.prime_paths(self, search_limit: Size? = none) -> List<Steps> fa
 }
 
 fn FlowGraph.named(self, path: [Int]) -> Steps { path.map(node => @names.key_at(node)) }
+
+fn FlowGraph.numbered(self, steps: [Text]) -> NodePath {
+  steps.map(name => number_of(@names, name))
+}
 
 fn number_of(names: Set<Text>, name: Str) -> Int {
   names.position(name) else panic("names are checked when they come in")

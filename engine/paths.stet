@@ -6,6 +6,15 @@ import graph { Graph }
 // A sequence of nodes, each of which has an edge to the next.
 pub type NodePath = List<Int>
 
+pub fn edges(links: Graph) -> List<NodePath> {
+  var found = List<NodePath>()
+  for first in 0..links.node_count {
+    for second in links.successors(first) { found.push([first, Int(second)]) }
+  }
+
+  found
+}
+
 pub fn edge_pairs(links: Graph) -> List<NodePath> {
   var found = List<NodePath>()
   for first in 0..links.node_count {

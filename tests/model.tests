@@ -3,7 +3,13 @@
 
 import random
 
-pub data World { nodes: List<Text>, edges: List<Text>, starts: Text, finishes: Text }
+pub data World {
+  nodes: List<Text>,
+  edges: List<Text>,
+  starts: Text,
+  finishes: Text,
+  impossible: List<Text> = [],
+}
 
 // Makes a graph that may have self-loops, dead ends and parts that no start leads to.
 pub fn random_world(edit rng: random.Rng, max_nodes: Size) -> World {
@@ -21,6 +27,19 @@ pub fn random_world(edit rng: random.Rng, max_nodes: Size) -> World {
   starts = nodes.filter(node => node == nodes[0] or rng.below(5) == 0).join("")
   finishes = nodes.filter(node => node == nodes[nodes.size - 1] or rng.below(5) == 0).join("")
   World { nodes, edges, starts, finishes }
+}
+
+// Marks a few paths of up to five nodes as impossible.
+pub fn World.add_impossible(edit self, edit rng: random.Rng) {
+  for _ in 0..rng.below(4) {
+    var path = copy @nodes[rng.below(@nodes.size)]
+    for _ in 0..[0, 1, 1, 2, 2, 2, 3, 3, 4][rng.below(9)] {
+      longer = @one_step_longer(path)
+      if not longer.is_empty() { path = longer[rng.below(longer.size)] }
+    }
+
+    @impossible.push(path)
+  }
 }
 
 pub fn World.one_step_longer(self, path: Str) -> List<Text> {
@@ -49,4 +68,29 @@ fn is_simple(path: Str) -> Bool {
   }
 
   true
+}
+
+pub fn World.is_possible(self, path: Str) -> Bool {
+  not @impossible.any(sequence => path.contains(sequence))
+}
+
+// Whether an allowed walk from a start contains the path, and whether one goes on to a finish.
+pub data Reach { is_reached: Bool = false, is_coverable: Bool = false }
+
+// Tries every walk, but remembers only as many of its last nodes as could still matter.
+pub fn World.reach(self, path: Str) -> Reach {
+  memory = max(path.size, @impossible.map(sequence => sequence.size).max() else 0)
+  var reach = Reach {}, seen = Set<(Text, Bool)>()
+  var pending = @starts.char_list().map(start => ("{start}", false))
+  while pending.pop() is some((tail, had_path)) {
+    has_path = had_path or tail.ends_with(path)
+    if not @is_possible(tail) or not seen.add((tail, has_path)) { continue }
+    if has_path { reach.is_reached = true }
+    if has_path and @finishes.contains(tail.last_bytes(1)) { reach.is_coverable = true }
+    for longer in @one_step_longer(tail) {
+      pending.push((copy longer.last_bytes(memory), has_path))
+    }
+  }
+
+  reach
 }

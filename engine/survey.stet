@@ -1,0 +1,39 @@
+// Works out which requirements a walk could cover.
+
+import ./paths { NodePath }
+import ./tracker { Course, Tracker }
+
+// Why no walk can cover a requirement. If several apply, it's the first of them.
+pub type Obstacle = has_impossible_sequence | no_way_from_a_start | no_way_to_a_finish
+
+Obstacle is Shown {
+  fn text(self) -> Text {
+    match self {
+      :has_impossible_sequence => "it contains an impossible sequence"
+      :no_way_from_a_start => "no allowed walk from a start gets through it"
+      :no_way_to_a_finish => "no allowed walk gets from it to a finish"
+    }
+  }
+}
+
+// Returns each requirement's obstacle, if it has one. The tracker has to be of these requirements.
+pub fn obstacles(course: Course, requirements: [NodePath], tracker: Tracker) -> List<Obstacle?> {
+  maze = tracker.maze(course)
+  var is_reached = List.filled(requirements.size, false)
+  var is_coverable = List.filled(requirements.size, false)
+  for state in 0..tracker.state_count() {
+    if maze.is_reached[state] {
+      tracker.each_match(state, path => { is_reached[path] = true })
+    }
+
+    if maze.is_usable(state) {
+      tracker.each_match(state, path => { is_coverable[path] = true })
+    }
+  }
+
+  List.filled_by(requirements.size, path => {
+    if is_coverable[path] { return none }
+    if tracker.has_impossible(requirements[path]) { return :has_impossible_sequence }
+    if is_reached[path] { :no_way_to_a_finish } else { :no_way_from_a_start }
+  })
+}

@@ -1,0 +1,104 @@
+// Asking for a plan, and what comes back.
+
+part of testwalks
+
+// A kind of path that should be covered.
+pub type Criterion = edges | edge_pairs | prime_paths
+
+pub data Options {
+  cover: List<Criterion> = [:edges, :edge_pairs, :prime_paths],
+
+  // Runs of consecutive nodes that no walk may contain.
+  impossible: List<Steps> = [],
+
+  // How many loop-free paths the search for prime paths may try.
+  search_limit: Size? = none,
+}
+
+// Its other fields refer to a requirement by its index in `requirements`.
+pub data Plan { requirements: List<Steps>, uncoverable: List<Uncoverable> }
+
+pub data Uncoverable { requirement: Size, reason: Obstacle }
+
+pub type Obstacle = survey.Obstacle
+
+// One of the sequences in the Options was refused. `index` is its position in its list.
+pub type BadOptions = impossible(index: Size, flaw: Flaw)
+
+pub type Flaw = empty | unknown_node(Text) | no_edge(Text, Text)
+
+BadOptions is Shown {
+  fn text(self) -> Text {
+    match self {
+      :impossible(index, flaw) => "impossible[{index}] {flaw}"
+    }
+  }
+}
+
+Flaw is Shown {
+  fn text(self) -> Text {
+    match self {
+      :empty => "is empty"
+      :unknown_node(name) => "has \"{name}\", which isn't in the graph"
+      :no_edge(from, to) => "goes from \"{from}\" to \"{to}\", which isn't an edge"
+    }
+  }
+}
+
+// Lists the requirements, and those that no walk can cover.
+pub fn FlowGraph.plan(self, options: Options = Options {}) -> Plan fails BadOptions | TooManyPaths {
+  @check_options(options)
+  course = @course(options.impossible)
+  requirements = @requirements(options)
+  tracker = Tracker.new(course, requirements)
+
+  var uncoverable = List<Uncoverable>()
+  for requirement, obstacle in survey.obstacles(course, requirements, tracker) {
+    if obstacle is some(reason) { uncoverable.push(Uncoverable { requirement, reason }) }
+  }
+
+  Plan { requirements: requirements.map(path => @named(path)), uncoverable }
+}
+
+// A sequence that leaves the edges would rule nothing out. Its author either misspelled it or meant
+// "at any time after", and would be given the very walks that they didn't want.
+fn FlowGraph.check_options(self, options: Options) fails BadOptions {
+  for index, sequence in options.impossible {
+    if @flaw_in_path(sequence) is some(flaw) { fail :impossible(index, flaw) }
+  }
+}
+
+fn FlowGraph.flaw_in_path(self, steps: [Text]) -> Flaw? {
+  if steps.is_empty() { return :empty }
+  if steps.first_where(name => not @names.has(name)) is some(name) { return :unknown_node(name) }
+  for at in 1..steps.size {
+    if not @edges.has((steps[at - 1], steps[at])) { return :no_edge(steps[at - 1], steps[at]) }
+  }
+
+  none
+}
+
+fn FlowGraph.course(self, impossible: [Steps]) -> Course {
+  Course {
+    links: @links,
+    starts: @numbered(@starts.keys()),
+    finishes: Set.of(@numbered(@finishes.keys())),
+    impossible: impossible.map(sequence => @numbered(sequence)),
+  }
+}
+
+// A path that meets several criteria is listed once.
+fn FlowGraph.requirements(self, options: Options) -> List<NodePath> {
+  var found = Set<NodePath>()
+  for criterion in options.cover {
+    listed = match criterion {
+      :edges => paths.edges(@links)
+      :edge_pairs => paths.edge_pairs(@links)
+      :prime_paths => paths.prime_paths(@links, options.search_limit)
+    }
+
+    for path in take listed { found.put(path) }
+  }
+
+  found.into_list()
+}
