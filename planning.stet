@@ -16,7 +16,9 @@ pub data Options {
 }
 
 // Its other fields refer to a requirement by its index in `requirements`.
-pub data Plan { requirements: List<Steps>, uncoverable: List<Uncoverable> }
+pub data Plan { requirements: List<Steps>, walks: List<Walk>, uncoverable: List<Uncoverable> }
+
+pub data Walk { steps: Steps }
 
 pub data Uncoverable { requirement: Size, reason: Obstacle }
 
@@ -45,19 +47,23 @@ Flaw is Shown {
   }
 }
 
-// Lists the requirements, and those that no walk can cover.
+// Returns walks that cover every requirement that can be covered, and lists the rest.
 pub fn FlowGraph.plan(self, options: Options = Options {}) -> Plan fails BadOptions | TooManyPaths {
   @check_options(options)
   course = @course(options.impossible)
   requirements = @requirements(options)
   tracker = Tracker.new(course, requirements)
 
-  var uncoverable = List<Uncoverable>()
+  var uncoverable = List<Uncoverable>(), is_open = List.filled(requirements.size, true)
   for requirement, obstacle in survey.obstacles(course, requirements, tracker) {
-    if obstacle is some(reason) { uncoverable.push(Uncoverable { requirement, reason }) }
+    reason = obstacle else continue
+    uncoverable.push(Uncoverable { requirement, reason })
+    is_open[requirement] = false
   }
 
-  Plan { requirements: requirements.map(path => @named(path)), uncoverable }
+  goals = survey.goals(requirements, is_open, tracker)
+  walks = tour.walks(course, goals).map(path => Walk { steps: @named(path) })
+  Plan { requirements: requirements.map(path => @named(path)), walks, uncoverable }
 }
 
 // A sequence that leaves the edges would rule nothing out. Its author either misspelled it or meant

@@ -1,4 +1,5 @@
-// Lists the edge pairs and prime paths of a flow graph.
+// Lists the edge pairs and prime paths of a flow graph, and plans a short set of start-to-finish
+// walks that covers every feasible one.
 
 pub module
 
@@ -7,6 +8,7 @@ part planning
 import graph { Graph }
 import ./engine/paths { NodePath }
 import ./engine/survey
+import ./engine/tour
 import ./engine/tracker { Course, Tracker }
 
 // The names of some nodes, in the order in which they're visited.

@@ -1,4 +1,4 @@
-// Works out which requirements a walk could cover.
+// Works out which requirements a walk could cover, and which of those to aim for.
 
 import ./paths { NodePath }
 import ./tracker { Course, Tracker }
@@ -36,4 +36,23 @@ pub fn obstacles(course: Course, requirements: [NodePath], tracker: Tracker) -> 
     if tracker.has_impossible(requirements[path]) { return :has_impossible_sequence }
     if is_reached[path] { :no_way_to_a_finish } else { :no_way_from_a_start }
   })
+}
+
+// Returns the open requirements that aren't part of another open one. Walks that cover these cover
+// all of the rest.
+pub fn goals(requirements: [NodePath], is_open: [Bool], tracker: Tracker) -> List<NodePath> {
+  var is_goal = copy is_open
+  for outer, path in requirements {
+    if not is_open[outer] { continue }
+    for state in tracker.states_along(path) {
+      tracker.each_match(state, inner => if inner != outer { is_goal[inner] = false })
+    }
+  }
+
+  var found = List<NodePath>()
+  for number, path in requirements {
+    if is_goal[number] { found.push(path) }
+  }
+
+  found
 }

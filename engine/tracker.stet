@@ -109,8 +109,10 @@ fn Tracker.move_to(self, state: Int, node: Int) -> Int {
 
 pub fn Tracker.state_count(self) -> Size { @states.size }
 
+pub fn Tracker.node_of(self, state: Int) -> Int { @states[state].node }
+
 // Returns the state after each of a walk's nodes.
-fn Tracker.states_along(self, walk: [Int]) -> List<Int> {
+pub fn Tracker.states_along(self, walk: [Int]) -> List<Int> {
   var states: List<Int> = [walk[0]]
   for node in walk[1..] { states.push(@moves[@move_to(states[states.size - 1], node)]) }
   states

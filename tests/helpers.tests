@@ -1,6 +1,6 @@
 // Short ways to write graphs and paths. Each node's name is one character, so "sab" is a path.
 
-import testwalks { FlowGraph, Steps }
+import testwalks { FlowGraph, Plan, Steps }
 import ./model { World }
 
 pub fn steps(word: Str) -> Steps { word.char_list().map(letter => "{letter}") }
@@ -19,3 +19,5 @@ pub fn flow(edges: Str, starts: Str, finishes: Str) -> FlowGraph {
 pub fn flow_of(world: World) -> FlowGraph {
   flow(world.edges.join(" "), world.starts, world.finishes)
 }
+
+pub fn walks_of(plan: Plan) -> List<Text> { plan.walks.map(walk => walk.steps.join("")) }

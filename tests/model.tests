@@ -94,3 +94,12 @@ pub fn World.reach(self, path: Str) -> Reach {
 
   reach
 }
+
+pub fn World.is_allowed_walk(self, walk: Str) -> Bool {
+  for at in 1..walk.size {
+    if not @edges.has(walk[at - 1..at + 1]) { return false }
+  }
+
+  has_its_ends = @starts.contains(walk.first_bytes(1)) and @finishes.contains(walk.last_bytes(1))
+  not walk.is_empty() and has_its_ends and @is_possible(walk)
+}

@@ -1,0 +1,88 @@
+// Builds walks that cover a list of goals. It takes their outlines, and wherever one tours a
+// region, keeps going to the nearest goal there that's still uncovered.
+
+import graph { Components, Graph }
+import ./outline { Stop }
+import ./paths { NodePath }
+import ./tracker { Course, Maze, Tracker }
+
+// Every goal has to be coverable, and none may be part of another.
+pub fn walks(course: Course, goals: [NodePath]) -> List<NodePath> {
+  tracker = Tracker.new(course, goals)
+  maze = tracker.maze(course)
+  regions = maze.moves.strongly_connected_components()
+  var checklist = Checklist.new(tracker, maze, regions, goals.size)
+  outlines = outline.outlines(maze, regions, Set.of(checklist.homes))
+
+  // No tour needs to visit what a walk will pass anyway.
+  for stops in outlines {
+    for stop in stops { checklist.visit(stop.state) }
+  }
+
+  inner_moves =
+    maze.moves.filter_edges((from, edge) => regions.labels[from] == regions.labels[edge.target])
+  outlines.map(stops => {
+    var states = List<Int>()
+    for at, stop in stops {
+      states.push(stop.state)
+      if not stop.tours_region { continue }
+      while checklist.left_in[regions.labels[stop.state]] > 0 {
+        for state in go_to_nearest(inner_moves, edit states, state => checklist.is_wanted(state)) {
+          checklist.visit(state)
+        }
+      }
+
+      exit = u32(stops.get(at + 1)?.state else maze.end)
+      _ = go_to_nearest(inner_moves, edit states, state => maze.moves.successors(state).has(exit))
+    }
+
+    states.map(state => tracker.node_of(state))
+  })
+}
+
+// Extends a walk by the fewest moves that end in a goal state, and returns the states that it adds.
+fn go_to_nearest(moves: Graph, edit states: List<Int>, is_goal: fn(Int) -> Bool) -> List<Int> {
+  from = states[states.size - 1]
+  if is_goal(from) { return [] }
+  route = moves.shortest_path(from, is_goal) else panic("a region's states all lead to each other")
+  states.extend(route[1..])
+  copy route[1..]
+}
+
+// Which goals are still to be covered.
+type Checklist {
+  goal_at: List<Int?>,  // The goal that each state completes.
+  homes: List<Int>,     // For each goal, the region whose tour has to cover it.
+  is_covered: List<Bool>,
+  left_in: List<Int>,  // For each region, how many uncovered goals have their home there.
+}
+
+// A goal only has several states if an impossible sequence contains it. Then any usable one will
+// do as its home, though another might have saved a walk.
+fn Checklist.new(tracker: Tracker, maze: Maze, regions: Components, goal_count: Size) -> Checklist {
+  var goal_at: List<Int?> = List.filled(tracker.state_count(), none)
+  var first_states: List<Int?> = List.filled(goal_count, none)
+  for state in 0..tracker.state_count() {
+    if not maze.is_usable(state) { continue }
+    tracker.each_match(state, goal => {
+      goal_at[state] = goal
+      if first_states[goal] is none { first_states[goal] = state }
+    })
+  }
+
+  homes = first_states.map(state => Int(regions.labels[state else panic("each goal is coverable")]))
+  var left_in = List.filled(regions.count, 0)
+  for home in homes { left_in[home] += 1 }
+  Checklist { goal_at, homes, is_covered: List.filled(goal_count, false), left_in }
+}
+
+fn Checklist.is_wanted(self, state: Int) -> Bool {
+  @goal_at[state] is some(goal) and not @is_covered[goal]
+}
+
+fn Checklist.visit(edit self, state: Int) {
+  if @goal_at[state] is some(goal) and not @is_covered[goal] {
+    @is_covered[goal] = true
+    @left_in[@homes[goal]] -= 1
+  }
+}

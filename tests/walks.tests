@@ -1,0 +1,45 @@
+import random
+import testwalks { Options }
+import ./helpers { flow, flow_of, sequences, walks_of, words_of }
+import ./model
+
+test "a while loop is skipped once, and gone round twice" {
+  expect walks_of(flow("sa ab ba af", "s", "f").plan()).sorted() == ["sababaf", "saf"]
+}
+
+test "a walk may go on from a finish, and through a start" {
+  expect walks_of(flow("ab ba", "a", "b").plan()) == ["abab"]
+}
+
+test "a walk may be a single node" { expect walks_of(flow("", "a", "a").plan()) == ["a"] }
+
+test "two choices in a row take two walks for their edges, and four for their pairs" {
+  graph = flow("sa sb am bm mc md cf df", "s", "f")
+  expect graph.plan(Options { cover: [:edges] }).walks.size == 2
+  expect graph.plan(Options { cover: [:edge_pairs] }).walks.size == 4
+}
+
+test "a walk takes the long way round an impossible sequence" {
+  options = Options { cover: [:edges], impossible: sequences("saf aaa") }
+  expect walks_of(flow("sa aa af", "s", "f").plan(options)) == ["saaf"]
+}
+
+test "an edge is covered even if every longer path through it is uncoverable" {
+  expect walks_of(flow("sf fd", "s", "f").plan()) == ["sf"]
+}
+
+test "there are no walks if nothing is asked for, or every start is impossible" {
+  expect flow("sf", "s", "f").plan(Options { cover: [] }).walks.is_empty()
+  expect flow("sf", "s", "f").plan(Options { impossible: sequences("s") }).walks.is_empty()
+}
+
+test "the walks are allowed, and cover all that the model says can be covered" (seed: u64) {
+  var rng = random.new(seed), world = model.random_world(edit rng, 6)
+  world.add_impossible(edit rng)
+  plan = flow_of(world).plan(Options { impossible: sequences(world.impossible.join(" ")) })
+  walks = walks_of(plan)
+  expect walks.all(walk => world.is_allowed_walk(walk))
+  for path in words_of(plan.requirements) {
+    expect walks.any(walk => walk.contains(path)) == world.reach(path).is_coverable
+  }
+}
