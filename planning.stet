@@ -18,7 +18,10 @@ pub data Options {
 // Its other fields refer to a requirement by its index in `requirements`.
 pub data Plan { requirements: List<Steps>, walks: List<Walk>, uncoverable: List<Uncoverable> }
 
-pub data Walk { steps: Steps }
+// `covers` has every requirement that's in the walk, even if other walks have it too.
+pub data Walk { steps: Steps, covers: List<Cover> }
+
+pub type Cover = survey.Cover
 
 pub data Uncoverable { requirement: Size, reason: Obstacle }
 
@@ -62,7 +65,7 @@ pub fn FlowGraph.plan(self, options: Options = Options {}) -> Plan fails BadOpti
   }
 
   goals = survey.goals(requirements, is_open, tracker)
-  walks = tour.walks(course, goals).map(path => Walk { steps: @named(path) })
+  walks = tour.walks(course, goals).map(path => @described(path, requirements, tracker))
   Plan { requirements: requirements.map(path => @named(path)), walks, uncoverable }
 }
 
@@ -91,6 +94,10 @@ fn FlowGraph.course(self, impossible: [Steps]) -> Course {
     finishes: Set.of(@numbered(@finishes.keys())),
     impossible: impossible.map(sequence => @numbered(sequence)),
   }
+}
+
+fn FlowGraph.described(self, walk: [Int], requirements: [NodePath], tracker: Tracker) -> Walk {
+  Walk { steps: @named(walk), covers: survey.covers(walk, requirements, tracker) }
 }
 
 // A path that meets several criteria is listed once.

@@ -1,4 +1,4 @@
-// Works out which requirements a walk could cover, and which of those to aim for.
+// Works out which requirements can be covered, which to aim for, and which a given walk covers.
 
 import ./paths { NodePath }
 import ./tracker { Course, Tracker }
@@ -52,6 +52,21 @@ pub fn goals(requirements: [NodePath], is_open: [Bool], tracker: Tracker) -> Lis
   var found = List<NodePath>()
   for number, path in requirements {
     if is_goal[number] { found.push(path) }
+  }
+
+  found
+}
+
+// A requirement that a walk covers. `at` is the index in the walk's steps where it first begins.
+pub data Cover { requirement: Size, at: Size }
+
+// Returns each requirement that a walk covers, once, in the order in which they're completed.
+pub fn covers(walk: [Int], requirements: [NodePath], tracker: Tracker) -> List<Cover> {
+  var found = List<Cover>(), seen = Set<Int>()
+  for last, state in tracker.states_along(walk) {
+    tracker.each_match(state, requirement => if seen.add(requirement) {
+      found.push(Cover { requirement, at: last + 1 - requirements[requirement].size })
+    })
   }
 
   found

@@ -1,5 +1,5 @@
 import random
-import testwalks { Options }
+import testwalks { Cover, Options }
 import ./helpers { flow, flow_of, sequences, walks_of, words_of }
 import ./model
 
@@ -41,5 +41,36 @@ test "the walks are allowed, and cover all that the model says can be covered" (
   expect walks.all(walk => world.is_allowed_walk(walk))
   for path in words_of(plan.requirements) {
     expect walks.any(walk => walk.contains(path)) == world.reach(path).is_coverable
+  }
+}
+
+test "a walk says what it covers, and where" {
+  plan = flow("sa aa af", "s", "f").plan(Options { cover: [:prime_paths] })
+  expect words_of(plan.requirements) == ["saf", "aa"]
+  expect walks_of(plan).sorted() == ["saaf", "saf"]
+  for walk in plan.walks {
+    expected = if walk.steps.size == 3 {
+      Cover { requirement: 0, at: 0 }
+    } else {
+      Cover { requirement: 1, at: 1 }
+    }
+
+    expect walk.covers == [expected]
+  }
+}
+
+test "a walk's covers are what a plain search finds in it" (seed: u64) {
+  var rng = random.new(seed), world = model.random_world(edit rng, 6)
+  world.add_impossible(edit rng)
+  plan = flow_of(world).plan(Options { impossible: sequences(world.impossible.join(" ")) })
+  for walk in plan.walks {
+    var expected = List<Cover>()
+    for requirement, path in words_of(plan.requirements) {
+      if walk.steps.join("").find_bytes(path) is some(at) {
+        expected.push(Cover { requirement, at })
+      }
+    }
+
+    expect walk.covers.sorted_by(cover => cover.requirement) == expected
   }
 }
