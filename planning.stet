@@ -11,12 +11,20 @@ pub data Options {
   // Runs of consecutive nodes that no walk may contain.
   impossible: List<Steps> = [],
 
+  // Start-to-finish walks whose requirements need no new walk.
+  already_run: List<Steps> = [],
+
   // How many loop-free paths the search for prime paths may try.
   search_limit: Size? = none,
 }
 
 // Its other fields refer to a requirement by its index in `requirements`.
-pub data Plan { requirements: List<Steps>, walks: List<Walk>, uncoverable: List<Uncoverable> }
+pub data Plan {
+  requirements: List<Steps>,
+  walks: List<Walk>,        // The new walks.
+  already_run: List<Walk>,  // The walks that were submitted, in the same order.
+  uncoverable: List<Uncoverable>,
+}
 
 // `covers` has every requirement that's in the walk, even if other walks have it too.
 pub data Walk { steps: Steps, covers: List<Cover> }
@@ -28,14 +36,21 @@ pub data Uncoverable { requirement: Size, reason: Obstacle }
 pub type Obstacle = survey.Obstacle
 
 // One of the sequences in the Options was refused. `index` is its position in its list.
-pub type BadOptions = impossible(index: Size, flaw: Flaw)
+pub type BadOptions = impossible(index: Size, flaw: Flaw) | already_run(index: Size, flaw: Flaw)
 
-pub type Flaw = empty | unknown_node(Text) | no_edge(Text, Text)
+pub type Flaw =
+  | empty
+  | unknown_node(Text)
+  | no_edge(Text, Text)
+  | not_from_a_start
+  | not_to_a_finish
+  | has_impossible(Steps)
 
 BadOptions is Shown {
   fn text(self) -> Text {
     match self {
       :impossible(index, flaw) => "impossible[{index}] {flaw}"
+      :already_run(index, flaw) => "already_run[{index}] {flaw}"
     }
   }
 }
@@ -46,6 +61,9 @@ Flaw is Shown {
       :empty => "is empty"
       :unknown_node(name) => "has \"{name}\", which isn't in the graph"
       :no_edge(from, to) => "goes from \"{from}\" to \"{to}\", which isn't an edge"
+      :not_from_a_start => "doesn't begin at a start"
+      :not_to_a_finish => "doesn't end at a finish"
+      :has_impossible(sequence) => "has the impossible sequence {sequence.join(" > ")}"
     }
   }
 }
@@ -64,17 +82,37 @@ pub fn FlowGraph.plan(self, options: Options = Options {}) -> Plan fails BadOpti
     is_open[requirement] = false
   }
 
+  already_run =
+    options.already_run.map(steps => @described(@numbered(steps), requirements, tracker))
+  for walk in already_run {
+    for cover in walk.covers { is_open[cover.requirement] = false }
+  }
+
   goals = survey.goals(requirements, is_open, tracker)
   walks = tour.walks(course, goals).map(path => @described(path, requirements, tracker))
-  Plan { requirements: requirements.map(path => @named(path)), walks, uncoverable }
+  Plan { requirements: requirements.map(path => @named(path)), walks, already_run, uncoverable }
 }
 
-// A sequence that leaves the edges would rule nothing out. Its author either misspelled it or meant
-// "at any time after", and would be given the very walks that they didn't want.
 fn FlowGraph.check_options(self, options: Options) fails BadOptions {
+  // A sequence that leaves the edges would rule nothing out. Its author either misspelled it or
+  // meant "at any time after", and would be given the very walks that they didn't want.
   for index, sequence in options.impossible {
     if @flaw_in_path(sequence) is some(flaw) { fail :impossible(index, flaw) }
   }
+
+  // If a walk that was run isn't allowed, then either it or the map is wrong, and we can't tell
+  // which. Counting it could hide a requirement that was never tested.
+  bans = Bans.new(options.impossible)
+  for index, steps in options.already_run {
+    if @flaw_in_walk(steps, bans) is some(flaw) { fail :already_run(index, flaw) }
+  }
+}
+
+fn FlowGraph.flaw_in_walk(self, steps: [Text], bans: Bans) -> Flaw? {
+  if @flaw_in_path(steps) is some(flaw) { return flaw }
+  if not @starts.has(steps[0]) { return :not_from_a_start }
+  if not @finishes.has(steps[steps.size - 1]) { return :not_to_a_finish }
+  :has_impossible(try bans.find_in(steps))
 }
 
 fn FlowGraph.flaw_in_path(self, steps: [Text]) -> Flaw? {

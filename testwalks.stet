@@ -6,6 +6,7 @@ pub module
 part planning
 
 import graph { Graph }
+import ./engine/bans { Bans }
 import ./engine/paths { NodePath }
 import ./engine/survey
 import ./engine/tour

@@ -1,6 +1,6 @@
 // Short ways to write graphs and paths. Each node's name is one character, so "sab" is a path.
 
-import testwalks { FlowGraph, Plan, Steps }
+import testwalks { FlowGraph, Options, Plan, Steps }
 import ./model { World }
 
 pub fn steps(word: Str) -> Steps { word.char_list().map(letter => "{letter}") }
@@ -21,3 +21,7 @@ pub fn flow_of(world: World) -> FlowGraph {
 }
 
 pub fn walks_of(plan: Plan) -> List<Text> { plan.walks.map(walk => walk.steps.join("")) }
+
+pub fn options_of(world: World) -> Options {
+  Options { impossible: world.impossible.map(steps), already_run: world.already_run.map(steps) }
+}

@@ -9,6 +9,7 @@ pub data World {
   starts: Text,
   finishes: Text,
   impossible: List<Text> = [],
+  already_run: List<Text> = [],
 }
 
 // Makes a graph that may have self-loops, dead ends and parts that no start leads to.
@@ -30,7 +31,7 @@ pub fn random_world(edit rng: random.Rng, max_nodes: Size) -> World {
 }
 
 // Marks a few paths of up to five nodes as impossible.
-pub fn World.add_impossible(edit self, edit rng: random.Rng) {
+fn World.add_impossible(edit self, edit rng: random.Rng) {
   for _ in 0..rng.below(4) {
     var path = copy @nodes[rng.below(@nodes.size)]
     for _ in 0..[0, 1, 1, 2, 2, 2, 3, 3, 4][rng.below(9)] {
@@ -40,6 +41,27 @@ pub fn World.add_impossible(edit self, edit rng: random.Rng) {
 
     @impossible.push(path)
   }
+}
+
+// Wanders from a start a few times, and submits the allowed walks that come of it.
+fn World.add_already_run(edit self, edit rng: random.Rng) {
+  for _ in 0..rng.below(5) {
+    var walk = copy @starts[rng.below(@starts.size)..][..1]
+    for _ in 0..rng.below(8) {
+      longer = @one_step_longer(walk)
+      if not longer.is_empty() { walk = longer[rng.below(longer.size)] }
+    }
+
+    if @is_allowed_walk(walk) { @already_run.push(walk) }
+  }
+}
+
+// A graph, with some impossible sequences and some walks that have been run.
+pub fn random_job(seed: u64, max_nodes: Size) -> World {
+  var rng = random.new(seed), world = random_world(edit rng, max_nodes)
+  world.add_impossible(edit rng)
+  world.add_already_run(edit rng)
+  world
 }
 
 pub fn World.one_step_longer(self, path: Str) -> List<Text> {

@@ -1,6 +1,5 @@
-import random
 import testwalks { Obstacle, Options, Plan }
-import ./helpers { flow, flow_of, sequences, words_of }
+import ./helpers { flow, flow_of, options_of, sequences, words_of }
 import ./model
 
 fn blocked_by(plan: Plan, reason: Obstacle) -> Text {
@@ -47,9 +46,8 @@ test "an impossible sequence has to be a path in the graph" {
 }
 
 test "the obstacles match the model's" (seed: u64) {
-  var rng = random.new(seed), world = model.random_world(edit rng, 5)
-  world.add_impossible(edit rng)
-  plan = flow_of(world).plan(Options { impossible: sequences(world.impossible.join(" ")) })
+  world = model.random_job(seed, 5)
+  plan = flow_of(world).plan(options_of(world))
   for requirement, path in words_of(plan.requirements) {
     reach = world.reach(path)
     expected: Obstacle? = if reach.is_coverable {

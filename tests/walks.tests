@@ -1,6 +1,5 @@
-import random
 import testwalks { Cover, Options }
-import ./helpers { flow, flow_of, sequences, walks_of, words_of }
+import ./helpers { flow, flow_of, options_of, sequences, walks_of, words_of }
 import ./model
 
 test "a while loop is skipped once, and gone round twice" {
@@ -34,10 +33,9 @@ test "there are no walks if nothing is asked for, or every start is impossible" 
 }
 
 test "the walks are allowed, and cover all that the model says can be covered" (seed: u64) {
-  var rng = random.new(seed), world = model.random_world(edit rng, 6)
-  world.add_impossible(edit rng)
-  plan = flow_of(world).plan(Options { impossible: sequences(world.impossible.join(" ")) })
-  walks = walks_of(plan)
+  world = model.random_job(seed, 6)
+  plan = flow_of(world).plan(options_of(world))
+  walks = walks_of(plan) + world.already_run
   expect walks.all(walk => world.is_allowed_walk(walk))
   for path in words_of(plan.requirements) {
     expect walks.any(walk => walk.contains(path)) == world.reach(path).is_coverable
@@ -60,10 +58,9 @@ test "a walk says what it covers, and where" {
 }
 
 test "a walk's covers are what a plain search finds in it" (seed: u64) {
-  var rng = random.new(seed), world = model.random_world(edit rng, 6)
-  world.add_impossible(edit rng)
-  plan = flow_of(world).plan(Options { impossible: sequences(world.impossible.join(" ")) })
-  for walk in plan.walks {
+  world = model.random_job(seed, 6)
+  plan = flow_of(world).plan(options_of(world))
+  for walk in plan.walks + plan.already_run {
     var expected = List<Cover>()
     for requirement, path in words_of(plan.requirements) {
       if walk.steps.join("").find_bytes(path) is some(at) {
