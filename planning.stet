@@ -89,7 +89,8 @@ pub fn FlowGraph.plan(self, options: Options = Options {}) -> Plan fails BadOpti
   }
 
   goals = survey.goals(requirements, is_open, tracker)
-  walks = tour.walks(course, goals).map(path => @described(path, requirements, tracker))
+  proposed = tour.walks(course, goals).map(path => @described(path, requirements, tracker))
+  walks = without_spares(proposed, already_run)
   Plan { requirements: requirements.map(path => @named(path)), walks, already_run, uncoverable }
 }
 

@@ -3,7 +3,7 @@
 
 pub module
 
-part planning
+part planning, pruning
 
 import graph { Graph }
 import ./engine/bans { Bans }

@@ -125,3 +125,31 @@ pub fn World.is_allowed_walk(self, walk: Str) -> Bool {
   has_its_ends = @starts.contains(walk.first_bytes(1)) and @finishes.contains(walk.last_bytes(1))
   not walk.is_empty() and has_its_ends and @is_possible(walk)
 }
+
+// Returns the least number of walks that cover all of a few paths. It tries every walk, with a bit
+// for each path that has been covered so far.
+pub fn World.fewest_walks(self, paths: [Text]) -> Int {
+  memory = (paths + @impossible).map(path => path.size).max() else 1
+  var count = 0, reachable = Set.of([0])
+  while not reachable.has((1 << paths.size) - 1) {
+    var seen = Set<(Text, Int)>(), pending = List<(Text, Int)>()
+    for bits in reachable {
+      pending.append(@starts.char_list().map(start => ("{start}", bits)))
+    }
+
+    while pending.pop() is some((tail, bits_before)) {
+      var bits = bits_before
+      for index, path in paths {
+        if tail.ends_with(path) { bits |= 1 << index }
+      }
+
+      if not @is_possible(tail) or not seen.add((tail, bits)) { continue }
+      if @finishes.contains(tail.last_bytes(1)) { reachable.add(bits) }
+      for longer in @one_step_longer(tail) { pending.push((copy longer.last_bytes(memory), bits)) }
+    }
+
+    count += 1
+  }
+
+  count
+}
