@@ -2,6 +2,7 @@
 // region, keeps going to the nearest goal there that's still uncovered.
 
 import graph { Components, Graph }
+import ./compass { Compass }
 import ./outline { Stop }
 import ./paths { NodePath }
 import ./tracker { Course, Maze, Tracker }
@@ -19,33 +20,37 @@ pub fn walks(course: Course, goals: [NodePath]) -> List<NodePath> {
     for stop in stops { checklist.visit(stop.state) }
   }
 
-  inner_moves =
-    maze.moves.filter_edges((from, edge) => regions.labels[from] == regions.labels[edge.target])
+  var compass = Compass.new(inside(maze.moves, regions))
   outlines.map(stops => {
     var states = List<Int>()
     for at, stop in stops {
       states.push(stop.state)
       if not stop.tours_region { continue }
       while checklist.left_in[regions.labels[stop.state]] > 0 {
-        for state in go_to_nearest(inner_moves, edit states, state => checklist.is_wanted(state)) {
-          checklist.visit(state)
-        }
+        route = compass.route(states[states.size - 1], state => checklist.is_wanted(state))
+        for state in route { checklist.visit(state) }
+        states.extend(route[1..])
       }
 
-      exit = u32(stops.get(at + 1)?.state else maze.end)
-      _ = go_to_nearest(inner_moves, edit states, state => maze.moves.successors(state).has(exit))
+      exit = stops.get(at + 1)?.state else maze.end
+      states.append(way_out(maze, compass.moves, states[states.size - 1], u32(exit)))
     }
 
     states.map(state => tracker.node_of(state))
   })
 }
 
-// Extends a walk by the fewest moves that end in a goal state, and returns the states that it adds.
-fn go_to_nearest(moves: Graph, edit states: List<Int>, is_goal: fn(Int) -> Bool) -> List<Int> {
-  from = states[states.size - 1]
-  if is_goal(from) { return [] }
-  route = moves.shortest_path(from, is_goal) else panic("a region's states all lead to each other")
-  states.extend(route[1..])
+// The moves that stay in their region.
+fn inside(moves: Graph, regions: Components) -> Graph {
+  moves.filter_edges((from, edge) => regions.labels[from] == regions.labels[edge.target])
+}
+
+// Returns the fewest states to go through between a state and one just outside its region.
+fn way_out(maze: Maze, inner_moves: Graph, from: Int, exit: u32) -> List<Int> {
+  if maze.moves.successors(from).has(exit) { return [] }
+  route = inner_moves.shortest_path(from, state => maze.moves.successors(state).has(exit))
+    else panic("a region's states all lead to each other")
+
   copy route[1..]
 }
 

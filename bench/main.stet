@@ -1,0 +1,73 @@
+// Times plans for some large graphs. Name the ones to run, or none for all of them.
+
+import random
+import testwalks { FlowGraph, Options }
+
+type Edges = List<(Text, Text)>
+
+// Every graph goes from "start" to "finish".
+type Shape = choices | looped | linked | app | site | chain | ring
+
+fn choices(count: Int) -> Edges {
+  var edges: Edges = [("start", "join 0"), ("join {count}", "finish")]
+  for n in 0..count {
+    for side in ["left {n}", "right {n}"] {
+      edges.push(("join {n}", side))
+      edges.push((side, "join {n + 1}"))
+    }
+  }
+
+  edges
+}
+
+// Each screen links to the next, and to some at random.
+fn screens(count: Int, random_links: Int) -> Edges {
+  var edges: Edges = [("start", "0"), ("{count - 1}", "finish")], rng = random.new(1)
+  for n in 0..count {
+    edges.push(("{n}", "{(n + 1) % count}"))
+    for _ in 0..random_links { edges.push(("{n}", "{rng.below(count)}")) }
+  }
+
+  edges
+}
+
+fn chain(count: Int) -> Edges {
+  var edges: Edges = [("start", "0"), ("{count}", "finish")]
+  for n in 0..count { edges.extend([("{n}", "{n}"), ("{n}", "{n + 1}")]) }
+  edges
+}
+
+fn edges_of(shape: Shape) -> Edges {
+  match shape {
+    :choices => choices(16)  // Two-way choices in a row.
+    :looped => choices(12) + [("join 12", "join 0")]
+    :linked => screens(9, 100)  // Every screen links to every other.
+    :app => screens(24, 2)
+    :site => screens(5_000, 9)
+    :chain => chain(20_000)  // Each step can be repeated.
+    :ring => screens(1_000, 0)
+  }
+}
+
+fn time(shape: Shape) {
+  graph = FlowGraph.new(edges_of(shape), ["start"], ["finish"])
+  var options = Options {}
+  if shape is :site | :chain { options.cover = [:edge_pairs] }
+  if shape is :app {
+    options.impossible = graph.edge_pairs().chunks(25).map(pairs => pairs[pairs.size - 1])
+  }
+
+  began = Clock.monotonic()
+  plan = graph.plan(options)
+  took = Clock.monotonic() - began
+  steps = plan.walks.sum(walk => walk.steps.size)
+  Console.print(
+    "{shape.name}: {plan.requirements.size} requirements, {plan.uncoverable.size} uncoverable, {plan.walks.size} walks, {steps} steps, {took}"
+  )
+}
+
+fn main() {
+  for shape in Shape.all {
+    if Env.args().is_empty() or Env.args().any(arg => arg == shape.name) { time(shape) }
+  }
+}
