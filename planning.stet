@@ -70,7 +70,30 @@ Flaw is Shown {
 
 // Returns walks that cover every requirement that can be covered, and lists the rest.
 pub fn FlowGraph.plan(self, options: Options = Options {}) -> Plan fails BadOptions | TooManyPaths {
+  claim if succeeds {
+    every walk in result.walks {
+      @is_walk(walk.steps) and bans.avoids(walk.steps, options.impossible)
+    }
+  }
+
+  claim if succeeds {
+    every walk in result.walks + result.already_run { walk.is_truthful(result.requirements) }
+  }
+
+  claim if succeeds { result.accounts_for_all() }
+  claim if succeeds {
+    every index in 0..result.walks.size { is_needed(index, result.walks, result.already_run) }
+  }
+
   @check_options(options)
+  var plan = @draft(options)
+  plan.walks = without_spares(plan.walks, plan.already_run)
+  if not @passes_audit(plan, options.impossible) { panic("the plan failed its audit") }
+  plan
+}
+
+// Returns a plan that may have spare walks.
+fn FlowGraph.draft(self, options: Options) -> Plan {
   course = @course(options.impossible)
   requirements = @requirements(options)
   tracker = Tracker.new(course, requirements)
@@ -89,8 +112,7 @@ pub fn FlowGraph.plan(self, options: Options = Options {}) -> Plan fails BadOpti
   }
 
   goals = survey.goals(requirements, is_open, tracker)
-  proposed = tour.walks(course, goals).map(path => @described(path, requirements, tracker))
-  walks = without_spares(proposed, already_run)
+  walks = tour.walks(course, goals).map(path => @described(path, requirements, tracker))
   Plan { requirements: requirements.map(path => @named(path)), walks, already_run, uncoverable }
 }
 
@@ -103,17 +125,19 @@ fn FlowGraph.check_options(self, options: Options) fails BadOptions {
 
   // If a walk that was run isn't allowed, then either it or the map is wrong, and we can't tell
   // which. Counting it could hide a requirement that was never tested.
-  bans = Bans.new(options.impossible)
+  banned = Bans.new(options.impossible)
   for index, steps in options.already_run {
-    if @flaw_in_walk(steps, bans) is some(flaw) { fail :already_run(index, flaw) }
+    if @flaw_in_walk(steps, banned) is some(flaw) { fail :already_run(index, flaw) }
   }
 }
 
-fn FlowGraph.flaw_in_walk(self, steps: [Text], bans: Bans) -> Flaw? {
+fn FlowGraph.flaw_in_walk(self, steps: [Text], banned: Bans) -> Flaw? {
+  claim (result is none) == (@is_walk(steps) and bans.avoids(steps, banned.listed))
+
   if @flaw_in_path(steps) is some(flaw) { return flaw }
   if not @starts.has(steps[0]) { return :not_from_a_start }
   if not @finishes.has(steps[steps.size - 1]) { return :not_to_a_finish }
-  :has_impossible(try bans.find_in(steps))
+  :has_impossible(try banned.find_in(steps))
 }
 
 fn FlowGraph.flaw_in_path(self, steps: [Text]) -> Flaw? {

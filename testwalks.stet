@@ -3,7 +3,7 @@
 
 pub module
 
-part planning, pruning
+part planning, pruning, audit
 
 import graph { Graph }
 import ./engine/bans { Bans }
@@ -23,6 +23,8 @@ pub type FlowGraph {
   names: Set<Text>,  // A node's number is its position here.
   links: Graph,      // The edges again, between numbers and in ascending order.
 }
+  claim every edge in @edges { @names.has(edge.1) }
+  claim every start in @starts { @names.has(start) }
 
 // Why a graph was refused.
 pub type BadGraph = no_start | no_finish | unknown_node(Text) | too_large
@@ -43,6 +45,17 @@ pub type TooManyPaths = paths.TooManyPaths
 // Each edge leads from its first name to its second. Anything that's given twice counts once.
 pub fn FlowGraph.new(edges: [(Text, Text)], starts: [Text], finishes: [Text]) -> FlowGraph
     fails BadGraph {
+  claim if succeeds {
+    every edge: (Text, Text) { result.edges.has(edge) == edges.has(edge) }
+  }
+
+  claim if succeeds {
+    every name: Text {
+      result.starts.has(name) == starts.has(name)
+        and result.finishes.has(name) == finishes.has(name)
+    }
+  }
+
   if starts.is_empty() { fail :no_start }
   if finishes.is_empty() { fail :no_finish }
 

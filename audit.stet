@@ -1,0 +1,66 @@
+// What a plan promises, and the check that each plan passes before it's returned. The check works
+// on the names that the caller gave, and takes nothing from the search on trust.
+
+part of testwalks
+
+// Whether the steps follow real edges from a start to a finish.
+spec fn FlowGraph.is_walk(self, steps: [Text]) -> Bool {
+  steps.size > 0
+    and @starts.has(steps[0])
+    and @finishes.has(steps[steps.size - 1])
+    and every at in 1..steps.size { @edges.has((steps[at - 1], steps[at])) }
+}
+
+// Whether each requirement that a walk lists is in its steps, at the place that it says.
+spec fn Walk.is_truthful(self, requirements: [Steps]) -> Bool {
+  every cover in @covers {
+    cover.requirement < requirements.size
+      and bans.is_at(@steps, requirements[cover.requirement], cover.at)
+  }
+}
+
+// Whether each requirement is either covered or listed as uncoverable, and not both.
+spec fn Plan.accounts_for_all(self) -> Bool {
+  every requirement in 0..@requirements.size {
+    (any_lists(@walks, requirement) or any_lists(@already_run, requirement))
+      != any blocked in @uncoverable { blocked.requirement == requirement }
+  }
+}
+
+fn FlowGraph.passes_audit(self, plan: Plan, impossible: [Steps]) -> Bool {
+  claim result
+    == ((every walk in plan.walks { @is_walk(walk.steps) and bans.avoids(walk.steps, impossible) })
+      and (every walk in plan.walks { walk.is_truthful(plan.requirements) })
+      and (every walk in plan.already_run { walk.is_truthful(plan.requirements) })
+      and plan.accounts_for_all())
+
+  banned = Bans.new(impossible)
+  plan.walks.all(walk => @flaw_in_walk(walk.steps, banned) is none)
+    and plan.walks.all(walk => covers_are_real(walk, plan.requirements))
+    and plan.already_run.all(walk => covers_are_real(walk, plan.requirements))
+    and is_fully_accounted(plan)
+}
+
+fn covers_are_real(walk: Walk, requirements: [Steps]) -> Bool {
+  claim result == walk.is_truthful(requirements)
+
+  walk.covers.all(cover => {
+    path = requirements.get(cover.requirement) else return false
+    walk.steps.slice(cover.at, cover.at + path.size) is some(found) and found == path
+  })
+}
+
+fn is_fully_accounted(plan: Plan) -> Bool {
+  claim result == plan.accounts_for_all()
+
+  by_new = covered_by(plan.walks)
+  by_old = covered_by(plan.already_run)
+  blocked = Set.of(plan.uncoverable.map(each => each.requirement))
+  for requirement in 0..plan.requirements.size {
+    if (by_new.has(requirement) or by_old.has(requirement)) == blocked.has(requirement) {
+      return false
+    }
+  }
+
+  true
+}
