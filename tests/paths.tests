@@ -1,6 +1,6 @@
 import random
-import testwalks { FlowGraph, TooManyPaths }
-import ./helpers { flow, flow_of, spelled, words_of }
+import testwalks { Criterion, FlowGraph, Options, TooManyPaths }
+import ./helpers { flow, flow_of, options_of, spelled, words_of }
 import ./model
 
 test "the prime paths of a while loop" {
@@ -33,4 +33,23 @@ test "the lists match the model's" (seed: u64) {
   world = model.random_world(edit rng, 7)
   expect words_of(flow_of(world).edge_pairs()).sorted() == world.edge_pairs().sorted()
   expect words_of(flow_of(world).prime_paths()).sorted() == world.prime_paths().sorted()
+}
+
+test "a plan's requirements are the model's lists, with each path once" (
+  seed: u64,
+  cover: List<Criterion>,
+) {
+  world = model.random_job(seed, 6)
+  var expected = Set<Text>()
+  if cover.has(:edges) { expected.extend(world.edges) }
+  if cover.has(:edge_pairs) { expected.extend(world.edge_pairs()) }
+  if cover.has(:prime_paths) { expected.extend(world.prime_paths()) }
+  plan = flow_of(world).plan(Options { ..options_of(world), cover })
+  expect words_of(plan.requirements).sorted() == expected.keys().sorted()
+}
+
+test "a plan only meets the search limit if it needs prime paths" {
+  triangle = flow("ab bc ca", "a", "c")
+  expect triangle.plan(Options { search_limit: 0 }) fails TooManyPaths { search_limit: 0 }
+  expect triangle.plan(Options { cover: [:edge_pairs], search_limit: 0 }).walks.size == 1
 }
