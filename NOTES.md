@@ -17,3 +17,7 @@
 
 ## Other rules
 - The same input always gives the same answer, in the same order.
+- An edge, a start or a finish that's given twice counts once. Names are compared exactly, including their case.
+- A node that's both a start and a finish may have no edges. It's then a prime path, and a walk of one step.
+- An uncoverable prime path isn't replaced by its feasible parts. The edges and edge pairs in them are still covered, if those were asked for.
+- Requirements are listed in the order of the criteria in `cover`, and within each by the order in which the edges first mention their nodes.
