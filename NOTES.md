@@ -20,4 +20,6 @@
 - An edge, a start or a finish that's given twice counts once. Names are compared exactly, including their case.
 - A node that's both a start and a finish may have no edges. It's then a prime path, and a walk of one step.
 - An uncoverable prime path isn't replaced by its feasible parts. The edges and edge pairs in them are still covered, if those were asked for.
-- Requirements are listed in the order of the criteria in `cover`, and within each by the order in which the edges first mention their nodes.
+- Requirements are listed in the order of the criteria in `cover`. A path that meets several stays where it first came.
+- Nodes rank in the order in which the edges first mention them, each edge's source before its target. Nodes with no edges come last, in the order of the starts.
+- Within a criterion, and in `edge_pairs` and `prime_paths`, paths are in dictionary order by those ranks. A prime path that's a loop is compared without its closing node, and comes before the paths that go on from there. So the edges d>c, e>d, e>e and d>e give the prime paths d>e>d, e>e, e>d>e and e>d>c. Edges and edge pairs are compared whole, even if they're loops, so the edge e>d comes before e>e.

@@ -30,6 +30,15 @@ pub fn random_world(edit rng: random.Rng, max_nodes: Size) -> World {
   World { nodes, edges, starts, finishes }
 }
 
+// Adds up to two nodes that have no edges, anywhere among the starts and the finishes.
+pub fn World.add_lone_nodes(edit self, edit rng: random.Rng) {
+  for node in ["y", "z"][..rng.below(3)] {
+    @nodes.push(node)
+    @starts.insert(rng.below(@starts.size + 1), node)
+    @finishes.insert(rng.below(@finishes.size + 1), node)
+  }
+}
+
 // Marks a few paths of up to five nodes as impossible.
 fn World.add_impossible(edit self, edit rng: random.Rng) {
   for _ in 0..rng.below(4) {
@@ -78,6 +87,26 @@ pub fn World.prime_paths(self) -> List<Text> {
   }
 
   simple.filter(path => not simple.any(other => other != path and other.contains(path)))
+}
+
+// Puts paths in dictionary order, where nodes rank by their first mention. `key` gives the part of
+// a path that's compared.
+fn World.in_order(self, paths: [Text], key: fn(Str) -> Text) -> List<Text> {
+  mentions = @edges.join("") + @starts
+  paths.sorted_by(
+    path => key(path).bytes.map(node => mentions.find(node) else panic("no such node"))
+  )
+}
+
+pub fn World.ordered_edges(self) -> List<Text> { @in_order(@edges, path => path) }
+
+pub fn World.ordered_edge_pairs(self) -> List<Text> { @in_order(@edge_pairs(), path => path) }
+
+pub fn World.ordered_prime_paths(self) -> List<Text> {
+  @in_order(@prime_paths(), path => {
+    is_loop = path.size > 1 and path[0] == path[path.size - 1]
+    copy if is_loop { path[..path.size - 1] } else { path }
+  })
 }
 
 // No node comes twice, except that the last may be the first.
