@@ -65,7 +65,7 @@ Can't cover home > cart > paid: it contains an impossible sequence
 
 A walk covers a requirement if it has those nodes in a row. It may go through a start or a finish on its way.
 
-The plan aims for few walks first, so one of them can be very long. It uses the fewest walks possible, unless an impossible sequence contains a whole requirement that's still to be covered. Even then, none is spare. The number of steps is kept low, but isn't always the least.
+The plan aims for few walks first, so one of them can be very long. It uses the fewest walks possible, unless an impossible sequence contains a whole requirement that's still to be covered and isn't part of another such requirement. Even then, none is spare. The number of steps is kept low, but isn't always the least.
 
 ## Large graphs
 The number of prime paths can be exponential: nine screens that all link to each other have a million, and a few more would fill your memory. For a large map, or one from someone you don't trust, set `search_limit` or leave `:prime_paths` out of `cover`. These times are from bench/main.stet:

@@ -1,11 +1,20 @@
-// Plans two large graphs whose answers can be worked out by hand.
+// Plans large graphs, and checks how many walks and steps they take.
 
-import testwalks { FlowGraph, Options }
+import random
+import testwalks { FlowGraph, Options, Plan }
 
 data WrongCount { expected: Int, found: Int }
 
 fn check(expected: Int, found: Int) {
   if found != expected { fail WrongCount { expected, found } }
+}
+
+fn step_count(plan: Plan) -> Int { plan.walks.sum(walk => walk.steps.size) }
+
+data TooLong { steps: Int, limit: Int }
+
+fn check_steps(plan: Plan, limit: Int) {
+  if step_count(plan) > limit { fail TooLong { steps: step_count(plan), limit } }
 }
 
 // Each way through a row of two-way choices is a prime path, and needs a walk of its own. One
@@ -34,12 +43,49 @@ fn fully_linked() {
   check(64_000, plan.walks[0].covers.size)
 
   // A step completes at most one pair, so this allows 5% more steps than any walk would need.
-  if plan.walks[0].steps.size > 67_200 { fail TooLong { steps: plan.walks[0].steps.size } }
+  check_steps(plan, 67_200)
 }
 
-data TooLong { steps: Int }
+// One walk has to take each step once, and another has to take each three times in a row.
+fn repeatable_steps() {
+  var edges = List<(Text, Text)>()
+  for n in 0..=2_000 { edges.push(("{n}", "{n}")) }
+  for n in 0..2_000 { edges.push(("{n}", "{n + 1}")) }
+  plan = FlowGraph.new(edges, ["0"], ["2000"]).plan()
+  check(2, plan.walks.size)
+  check(4 * 2_001, step_count(plan))
+}
+
+// The loops from all 300 nodes overlap in 600 steps, and the last of them ends at the finish.
+fn ring() {
+  plan = FlowGraph.new(List.filled_by(300, n => ("{n}", "{(n + 1) % 300}")), ["0"], ["299"]).plan()
+  check(1, plan.walks.size)
+  check(600, step_count(plan))
+}
+
+// Each screen links to the next, and to two at random.
+fn screens(count: Int) -> FlowGraph {
+  var edges = List<(Text, Text)>(), rng = random.new(1)
+  for n in 0..count {
+    for to in [(n + 1) % count, rng.below(count), rng.below(count)] { edges.push(("{n}", "{to}")) }
+  }
+
+  FlowGraph.new(edges, ["0"], ["{count - 1}"])
+}
+
+// Nobody knows the least for these, so each limit is 3% over what the plan takes today.
+fn tangled_screens() {
+  check_steps(screens(2_000).plan(Options { cover: [:edge_pairs] }), 33_200)
+  app = screens(16)
+  check_steps(app.plan(), 61_300)
+  impossible = app.edge_pairs().chunks(25).map(pairs => pairs[pairs.size - 1])
+  check_steps(app.plan(Options { impossible }), 45_100)
+}
 
 fn main() {
   row_of_choices()
   fully_linked()
+  repeatable_steps()
+  ring()
+  tangled_screens()
 }

@@ -73,6 +73,25 @@ pub fn random_job(seed: u64, max_nodes: Size) -> World {
   world
 }
 
+// A chain with some shortcuts, so that it has no loops, and routes of many lengths.
+pub fn random_loop_free_job(seed: u64) -> World {
+  var rng = random.new(seed), edges = List<Text>()
+  nodes = "abcdefgh".char_list().map(letter => "{letter}")
+  for to in 1..nodes.size {
+    for from in 0..to {
+      if from == to - 1 or rng.below(4) == 0 { edges.push(nodes[from] + nodes[to]) }
+    }
+  }
+
+  rng.shuffle(edit edges)
+  var world = World { nodes, edges, starts: "a", finishes: "h" }
+  world.add_impossible(edit rng)
+
+  // The more that has been run, the more choice there is of routes to what's left.
+  for _ in 0..rng.below(40) { world.add_already_run(edit rng) }
+  world
+}
+
 pub fn World.one_step_longer(self, path: Str) -> List<Text> {
   @edges.filter(edge => path.ends_with(edge[..1])).map(edge => "{path}{edge[1..]}")
 }
@@ -181,4 +200,37 @@ pub fn World.fewest_walks(self, paths: [Text]) -> Int {
   }
 
   count
+}
+
+// Returns the least number of steps in which at most `walk_limit` walks can cover a few paths. It
+// tries every walk, shortest first, and may begin another wherever one could finish.
+pub fn World.fewest_steps(self, paths: [Text], walk_limit: Int) -> Int {
+  if paths.is_empty() { return 0 }
+  memory = (paths + @impossible).map(path => path.size).max() else 1
+  starts = @starts.char_list().map(start => "{start}")
+  var steps = 0, seen = Set<(Text, Int, Int)>(), newest = starts.map(start => (start, 0, 1))
+  while not newest.is_empty() {
+    steps += 1
+    var next = List<(Text, Int, Int)>()
+    for (tail, bits_before, walks) in newest {
+      var bits = bits_before
+      for index, path in paths {
+        if tail.ends_with(path) { bits |= 1 << index }
+      }
+
+      if not @is_possible(tail) or not seen.add((tail, bits, walks)) { continue }
+      if @finishes.contains(tail.last_bytes(1)) {
+        if bits == (1 << paths.size) - 1 { return steps }
+        if walks < walk_limit { next.append(starts.map(start => (start, bits, walks + 1))) }
+      }
+
+      for longer in @one_step_longer(tail) {
+        next.push((copy longer.last_bytes(memory), bits, walks))
+      }
+    }
+
+    newest = next
+  }
+
+  panic("that many walks can't cover the paths")
 }

@@ -16,26 +16,79 @@ test "a walk that another makes spare is dropped" {
   expect walks_of(flow("aa ab bb", "a", "b").plan(options)) == ["aab"]
 }
 
-test "no walk can be dropped without losing coverage" (seed: u64, criterion: Criterion) {
+// Walks that cover these cover the rest of the paths too.
+fn outermost(paths: [Text]) -> List<Text> {
+  paths.filter(path => not paths.any(other => other != path and other.contains(path)))
+}
+
+// The model takes time that's exponential in the number of paths.
+const most_goals = 9
+
+// Each criterion alone, and each mix of them.
+const mixes: List<List<Criterion>> = [
+  [:edges],
+  [:edge_pairs],
+  [:prime_paths],
+  [:edges, :edge_pairs],
+  [:prime_paths, :edges],
+  [:edge_pairs, :prime_paths],
+  [:edges, :edge_pairs, :prime_paths],
+]
+
+test "no walk can be dropped without losing coverage" (seed: u64) {
   world = model.random_job(seed, 6)
-  plan = flow_of(world).plan(Options { ..options_of(world), cover: [criterion] })
-  walks = walks_of(plan)
-  open = open_paths(world, plan)
-  for walk in walks {
-    expect open.any(path => walks.filter(each => each.contains(path)) == [walk])
+  for cover in mixes {
+    plan = flow_of(world).plan(Options { ..options_of(world), cover })
+    walks = walks_of(plan)
+    open = open_paths(world, plan)
+    for walk in walks {
+      expect open.any(path => walks.filter(each => each.contains(path)) == [walk])
+    }
   }
 }
 
-test "there are as few walks as can be, unless an impossible sequence contains an open path" (
-  seed: u64,
-  criterion: Criterion,
-) {
+test "there are as few walks as can be, unless an impossible sequence contains a goal" (seed: u64) {
   world = model.random_job(seed, 6)
-  plan = flow_of(world).plan(Options { ..options_of(world), cover: [criterion] })
-  open = open_paths(world, plan)
+  for cover in mixes {
+    plan = flow_of(world).plan(Options { ..options_of(world), cover })
+    goals = outermost(open_paths(world, plan))
+    if goals.size > most_goals { continue }
+    if goals.any(path => world.impossible.any(sequence => sequence.contains(path))) { continue }
+    expect plan.walks.size == world.fewest_walks(goals)
+  }
+}
 
-  // The model takes time that's exponential in the number of paths.
-  if open.size > 9 { return }
-  if open.any(path => world.impossible.any(sequence => sequence.contains(path))) { return }
-  expect plan.walks.size == world.fewest_walks(open)
+test "without loops, the walks take as few steps as can be, with the same exception" (seed: u64) {
+  world = model.random_loop_free_job(seed)
+  for cover in mixes {
+    plan = flow_of(world).plan(Options { ..options_of(world), cover })
+    goals = outermost(open_paths(world, plan))
+    if goals.size > most_goals { continue }
+    if goals.any(path => world.impossible.any(sequence => sequence.contains(path))) { continue }
+    expect plan.walks.size == world.fewest_walks(goals)
+    expect plan.walks.sum(walk => walk.steps.size) == world.fewest_steps(goals, plan.walks.size)
+  }
+}
+
+// The tour is greedy, so one plan can be well over the least, and it's the total that shows a
+// change. The jobs are fixed, so that the total is the same in each run.
+test "over many small jobs, the walks take at most 8% more steps than the least possible" {
+  cover = each(mixes)
+  var jobs = 0, steps = 0, least_steps = 0, seed: u64 = 0
+  while jobs < 200 {
+    seed += 1
+    world = model.random_job(seed, 6)
+    plan = flow_of(world).plan(Options { ..options_of(world), cover })
+    goals = outermost(open_paths(world, plan))
+    if not (3 <= goals.size <= most_goals) { continue }
+    taken = plan.walks.sum(walk => walk.steps.size)
+    least = world.fewest_steps(goals, plan.walks.size)
+    expect least <= taken < 2 * least
+    jobs += 1
+    steps += taken
+    least_steps += least
+  }
+
+  // The mixes are from 3.9% to 7.6% over today.
+  expect steps * 100 <= least_steps * 108
 }
