@@ -11,6 +11,27 @@ spec fn FlowGraph.is_walk(self, steps: [Text]) -> Bool {
     and every at in 1..steps.size { @edges.has((steps[at - 1], steps[at])) }
 }
 
+// Whether the steps are a single node, or follow real edges.
+spec fn FlowGraph.is_path(self, steps: [Text]) -> Bool {
+  steps.size > 0
+    and (every name in steps { @names.has(name) })
+    and every at in 1..steps.size { @edges.has((steps[at - 1], steps[at])) }
+}
+
+// Whether the impossible sequences are paths, and the walks that were run are allowed ones.
+spec fn FlowGraph.accepts(self, options: Options) -> Bool {
+  (every sequence in options.impossible { @is_path(sequence) })
+    and every steps in options.already_run {
+      @is_walk(steps) and bans.avoids(steps, options.impossible)
+    }
+}
+
+// Whether the plan's `already_run` is just the submitted walks, in their order.
+spec fn Plan.reports(self, submitted: [Steps]) -> Bool {
+  @already_run.size == submitted.size
+    and every index, walk in @already_run { walk.steps == submitted[index] }
+}
+
 // Whether each requirement that a walk lists is in its steps, at the place that it says.
 spec fn Walk.is_truthful(self, requirements: [Steps]) -> Bool {
   every cover in @covers {

@@ -70,6 +70,8 @@ Flaw is Shown {
 
 // Returns walks that cover every requirement that can be covered, and lists the rest.
 pub fn FlowGraph.plan(self, options: Options = Options {}) -> Plan fails BadOptions | TooManyPaths {
+  claim (fails BadOptions) == not @accepts(options)
+  claim if fails TooManyPaths(_) { options.search_limit is not none }
   claim if succeeds {
     every walk in result.walks {
       @is_walk(walk.steps) and bans.avoids(walk.steps, options.impossible)
@@ -80,6 +82,7 @@ pub fn FlowGraph.plan(self, options: Options = Options {}) -> Plan fails BadOpti
     every walk in result.walks + result.already_run { walk.is_truthful(result.requirements) }
   }
 
+  claim if succeeds { result.reports(options.already_run) }
   claim if succeeds { result.accounts_for_all() }
   claim if succeeds {
     every index in 0..result.walks.size { is_needed(index, result.walks, result.already_run) }
@@ -94,6 +97,8 @@ pub fn FlowGraph.plan(self, options: Options = Options {}) -> Plan fails BadOpti
 
 // Returns a plan that may have spare walks.
 fn FlowGraph.draft(self, options: Options) -> Plan {
+  claim if succeeds { result.reports(options.already_run) }
+
   course = @course(options.impossible)
   requirements = @requirements(options)
   tracker = Tracker.new(course, requirements)
@@ -105,8 +110,10 @@ fn FlowGraph.draft(self, options: Options) -> Plan {
     is_open[requirement] = false
   }
 
-  already_run =
-    options.already_run.map(steps => @described(@numbered(steps), requirements, tracker))
+  already_run = options.already_run.map(steps => {
+    Walk { steps, covers: survey.covers(@numbered(steps), requirements, tracker) }
+  })
+
   for walk in already_run {
     for cover in walk.covers { is_open[cover.requirement] = false }
   }
@@ -117,6 +124,8 @@ fn FlowGraph.draft(self, options: Options) -> Plan {
 }
 
 fn FlowGraph.check_options(self, options: Options) fails BadOptions {
+  claim succeeds == @accepts(options)
+
   // A sequence that leaves the edges would rule nothing out. Its author either misspelled it or
   // meant "at any time after", and would be given the very walks that they didn't want.
   for index, sequence in options.impossible {
@@ -141,6 +150,8 @@ fn FlowGraph.flaw_in_walk(self, steps: [Text], banned: Bans) -> Flaw? {
 }
 
 fn FlowGraph.flaw_in_path(self, steps: [Text]) -> Flaw? {
+  claim (result is none) == @is_path(steps)
+
   if steps.is_empty() { return :empty }
   if steps.first_where(name => not @names.has(name)) is some(name) { return :unknown_node(name) }
   for at in 1..steps.size {
