@@ -3,11 +3,12 @@
 
 pub module
 
-part planning, pruning, audit
+part numbering, planning, pruning, audit
 
-import graph { Graph }
+import graph { Count }
 import ./engine/bans { Bans }
-import ./engine/paths { NodePath }
+import ./engine/links { Links, NodePath }
+import ./engine/paths
 import ./engine/survey
 import ./engine/tour
 import ./engine/tracker { Course, Tracker }
@@ -21,10 +22,16 @@ pub type FlowGraph {
   starts: Set<Text>,
   finishes: Set<Text>,
   names: Set<Text>,  // A node's number is its position here.
-  links: Graph,      // The edges again, between numbers and in ascending order.
+  links: Links,      // The edges again, between numbers.
 }
-  claim every edge in @edges { @names.has(edge.1) }
+  claim every edge in @edges { @names.has(edge.0) and @names.has(edge.1) }
   claim every start in @starts { @names.has(start) }
+  claim @links.node_count == @names.size
+  claim every from in 0..@names.size {
+    every to in 0..@names.size {
+      @links.has(from, to) == @edges.has((@names.keys()[from], @names.keys()[to]))
+    }
+  }
 
 // Why a graph was refused.
 pub type BadGraph = no_start | no_finish | unknown_node(Text) | too_large
@@ -56,17 +63,24 @@ pub fn FlowGraph.new(edges: [(Text, Text)], starts: [Text], finishes: [Text]) ->
     }
   }
 
+  claim if succeeds {
+    every name: Text {
+      result.names.has(name) == (mentions(edges, name) or (starts.has(name) and finishes.has(name)))
+    }
+  }
+
+  claim if fails :no_start { starts.is_empty() }
+  claim if fails :no_finish { finishes.is_empty() }
+  claim if fails :unknown_node(name) {
+    not mentions(edges, name) and starts.has(name) != finishes.has(name)
+  }
+
   if starts.is_empty() { fail :no_start }
   if finishes.is_empty() { fail :no_finish }
 
-  var names = Set<Text>()
-  for (from, to) in edges {
-    names.add(from)
-    names.add(to)
-  }
-
   // A node with no edges is only of use as a whole walk. Otherwise it's likely to be a misspelling,
   // which would leave the real start or finish untested.
+  var names = mentioned_names(edges)
   start_set = Set.of(starts)
   finish_set = Set.of(finishes)
   names.add_all(start_set.intersection(finish_set))
@@ -75,9 +89,26 @@ pub fn FlowGraph.new(edges: [(Text, Text)], starts: [Text], finishes: [Text]) ->
   }
 
   edge_set = Set.of(edges)
-  numbered = edge_set.map(((from, to)) => (number_of(names, from), number_of(names, to)))
-  links = Graph.from_edges(names.size, numbered.sorted()) else fail :too_large
+  links = links_between(names, edge_set) else fail :too_large
   FlowGraph { edges: edge_set, starts: start_set, finishes: finish_set, names, links }
+}
+
+spec fn mentions(edges: [(Text, Text)], name: Text) -> Bool {
+  any edge in edges { edge.0 == name or edge.1 == name }
+}
+
+fn mentioned_names(edges: [(Text, Text)]) -> Set<Text> {
+  claim every name: Text { result.has(name) == mentions(edges, name) }
+
+  var names = Set<Text>()
+  for at, (from, to) in edges {
+    invariant every name: Text { names.has(name) == mentions(edges[..at], name) }
+
+    names.add(from)
+    names.add(to)
+  }
+
+  names
 }
 
 // Returns every path of two edges, as its three nodes.
@@ -92,14 +123,4 @@ pub fn FlowGraph.edge_pairs(self) -> List<Steps> {
 // `search_limit`, which is how many loop-free paths the search may try.
 pub fn FlowGraph.prime_paths(self, search_limit: Size? = none) -> List<Steps> fails TooManyPaths {
   paths.prime_paths(@links, search_limit).map(path => @named(path))
-}
-
-fn FlowGraph.named(self, path: [Int]) -> Steps { path.map(node => @names.key_at(node)) }
-
-fn FlowGraph.numbered(self, steps: [Text]) -> NodePath {
-  steps.map(name => number_of(@names, name))
-}
-
-fn number_of(names: Set<Text>, name: Str) -> Int {
-  names.position(name) else panic("names are checked when they come in")
 }

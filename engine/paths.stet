@@ -1,12 +1,9 @@
 // Lists the paths that a tester wants covered. Nodes are numbers here, and a graph has no parallel
 // edges, so no path is listed twice.
 
-import graph { Graph }
+import ./links { Links, NodePath }
 
-// A sequence of nodes, each of which has an edge to the next.
-pub type NodePath = List<Int>
-
-pub fn edges(links: Graph) -> List<NodePath> {
+pub fn edges(links: Links) -> List<NodePath> {
   var found = List<NodePath>()
   for first in 0..links.node_count {
     for second in links.successors(first) { found.push([first, Int(second)]) }
@@ -15,7 +12,7 @@ pub fn edges(links: Graph) -> List<NodePath> {
   found
 }
 
-pub fn edge_pairs(links: Graph) -> List<NodePath> {
+pub fn edge_pairs(links: Links) -> List<NodePath> {
   var found = List<NodePath>()
   for first in 0..links.node_count {
     for second in links.successors(first) {
@@ -37,9 +34,9 @@ TooManyPaths is Shown {
 
 // Tries the loop-free paths from each node, depth first, and keeps those that can't grow at either
 // end. The stack is a list, so a path can be of any length.
-pub fn prime_paths(links: Graph, search_limit: Size?) -> List<NodePath> fails TooManyPaths {
+pub fn prime_paths(links: Links, search_limit: Size?) -> List<NodePath> fails TooManyPaths {
   back_links = links.reversed()
-  regions = links.strongly_connected_components().labels
+  regions = links.to_graph().strongly_connected_components().labels
   var found = List<NodePath>(), trail = Trail.new(links.node_count), tried = 0
 
   for first in 0..links.node_count {

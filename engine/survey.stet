@@ -1,6 +1,6 @@
 // Works out which requirements can be covered, which to aim for, and which a given walk covers.
 
-import ./paths { NodePath }
+import ./links { NodePath }
 import ./tracker { Course, Tracker }
 
 // Why no walk can cover a requirement. If several apply, it's the first of them.

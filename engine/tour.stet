@@ -3,8 +3,8 @@
 
 import graph { Components, Graph }
 import ./compass { Compass }
+import ./links { NodePath }
 import ./outline { Stop }
-import ./paths { NodePath }
 import ./tracker { Course, Maze, Tracker }
 
 // Every goal has to be coverable, and none may be part of another.

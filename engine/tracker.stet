@@ -6,14 +6,14 @@
 // route that keeps out of the banned states avoids every impossible sequence.
 
 import graph { Graph }
-import ./paths { NodePath }
+import ./links { Links, NodePath }
 
-// Where walks may go. Each node's links are in ascending order.
-pub data Course { links: Graph, starts: List<Int>, finishes: Set<Int>, impossible: List<NodePath> }
+// Where walks may go.
+pub data Course { links: Links, starts: List<Int>, finishes: Set<Int>, impossible: List<NodePath> }
 
 // The states below the graph's node count are the single nodes, and have their numbers.
 pub type Tracker {
-  links: Graph,
+  links: Links,
   states: List<State> = [],
   moves: List<u32> = [],      // For each state, the next state by each of its node's links.
   shorter_match: List<u32?>,  // For each path, the longest other path that it ends with.
