@@ -181,7 +181,7 @@ fn FlowGraph.requirements(self, options: Options) -> List<NodePath> {
     listed = match criterion {
       :edges => paths.edges(@links)
       :edge_pairs => paths.edge_pairs(@links)
-      :prime_paths => paths.prime_paths(@links, options.search_limit)
+      :prime_paths => primes.prime_paths(@links, options.search_limit)
     }
 
     for path in take listed { found.put(path) }

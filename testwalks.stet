@@ -9,6 +9,7 @@ import graph { Count }
 import ./engine/bans { Bans }
 import ./engine/links { Links, NodePath }
 import ./engine/paths
+import ./engine/primes
 import ./engine/survey
 import ./engine/tour
 import ./engine/tracker { Course, Tracker }
@@ -47,7 +48,7 @@ BadGraph is Shown {
   }
 }
 
-pub type TooManyPaths = paths.TooManyPaths
+pub type TooManyPaths = primes.TooManyPaths
 
 // Each edge leads from its first name to its second. Anything that's given twice counts once.
 pub fn FlowGraph.new(edges: [(Text, Text)], starts: [Text], finishes: [Text]) -> FlowGraph
@@ -122,5 +123,5 @@ pub fn FlowGraph.edge_pairs(self) -> List<Steps> {
 // Their number can be exponential in the graph's size. To bound the time and memory, pass
 // `search_limit`, which is how many loop-free paths the search may try.
 pub fn FlowGraph.prime_paths(self, search_limit: Size? = none) -> List<Steps> fails TooManyPaths {
-  paths.prime_paths(@links, search_limit).map(path => @named(path))
+  primes.prime_paths(@links, search_limit).map(path => @named(path))
 }

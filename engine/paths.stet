@@ -1,5 +1,4 @@
-// Lists the paths that a tester wants covered. Nodes are numbers here, and a graph has no parallel
-// edges, so no path is listed twice.
+// Lists a graph's edges and edge pairs, in dictionary order.
 
 import ./links { Links, NodePath }
 
@@ -75,87 +74,4 @@ fn one_step_longer(links: Links, paths: [NodePath], size: ProofOnly<Int>) -> Lis
   }
 
   found
-}
-
-// The search for prime paths had more loop-free paths to try than its caller allowed.
-pub data TooManyPaths { search_limit: Size }
-
-TooManyPaths is Shown {
-  fn text(self) -> Text {
-    "the search for prime paths went past its search_limit of {@search_limit} paths"
-  }
-}
-
-// Tries the loop-free paths from each node, depth first, and keeps those that can't grow at either
-// end. The stack is a list, so a path can be of any length.
-pub fn prime_paths(links: Links, search_limit: Size?) -> List<NodePath> fails TooManyPaths {
-  back_links = links.reversed()
-  regions = links.to_graph().strongly_connected_components().labels
-  var found = List<NodePath>(), trail = Trail.new(links.node_count), tried = 0
-
-  for first in 0..links.node_count {
-    ways_in = back_links.successors(first)
-    trail.push(first)
-    while trail.nodes.last() is some(last) {
-      ways_on = links.successors(last)
-      if trail.has_just_grown() {
-        tried += 1
-        if search_limit is some(limit) and tried > limit {
-          fail TooManyPaths { search_limit: limit }
-        }
-
-        if ways_on.has(u32(first)) {
-          found.push(trail.nodes + [first])
-        } else if trail.has_all(ways_on) and trail.has_all(ways_in) {
-          found.push(trail.nodes)
-        }
-      }
-
-      next = trail.next_choice(ways_on) else {
-        trail.pop()
-        continue
-      }
-
-      // A path that leaves the first node's region can't come back for that node's predecessors. If
-      // it has missed one, it could always grow at the front, and so leads to nothing prime.
-      if regions[next] == regions[first] or trail.has_all(ways_in) { trail.push(next) }
-    }
-  }
-
-  found
-}
-
-// The loop-free path that a depth-first search is on.
-type Trail {
-  nodes: NodePath = [],
-  choices_made: List<Int> = [],  // How many successors have been tried, for each of the nodes.
-  is_on_trail: List<Bool>,
-}
-
-fn Trail.new(node_count: Size) -> Trail { Trail { is_on_trail: List.filled(node_count, false) } }
-
-fn Trail.push(edit self, node: Int) {
-  @nodes.push(node)
-  @choices_made.push(0)
-  @is_on_trail[node] = true
-}
-
-fn Trail.pop(edit self) {
-  node = @nodes.pop() else panic("the trail is empty")
-  _ = @choices_made.pop()
-  @is_on_trail[node] = false
-}
-
-fn Trail.has_all(self, nodes: [u32]) -> Bool { nodes.all(node => @is_on_trail[node]) }
-
-fn Trail.has_just_grown(self) -> Bool { @choices_made.last() == 0 }
-
-// Returns the next of the last node's successors that isn't on the trail already.
-fn Trail.next_choice(edit self, successors: [u32]) -> Int? {
-  edit made = @choices_made[@nodes.size - 1]
-  loop {
-    node = Int(try successors.get(made))
-    made += 1
-    if not @is_on_trail[node] { return node }
-  }
 }
