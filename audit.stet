@@ -11,19 +11,10 @@ spec fn FlowGraph.is_walk(self, steps: [Text]) -> Bool {
     and every at in 1..steps.size { @edges.has((steps[at - 1], steps[at])) }
 }
 
-// Whether the steps are a single node, or follow real edges.
-spec fn FlowGraph.is_path(self, steps: [Text]) -> Bool {
-  steps.size > 0
-    and (every name in steps { @names.has(name) })
-    and every at in 1..steps.size { @edges.has((steps[at - 1], steps[at])) }
-}
-
 // Whether the impossible sequences are paths, and the walks that were run are allowed ones.
 spec fn FlowGraph.accepts(self, options: Options) -> Bool {
   (every sequence in options.impossible { @is_path(sequence) })
-    and every steps in options.already_run {
-      @is_walk(steps) and bans.avoids(steps, options.impossible)
-    }
+    and every steps in options.already_run { @is_walk(steps) and avoids(steps, options.impossible) }
 }
 
 // Whether the plan's `already_run` is just the submitted walks, in their order.
@@ -36,7 +27,7 @@ spec fn Plan.reports(self, submitted: [Steps]) -> Bool {
 spec fn Walk.is_truthful(self, requirements: [Steps]) -> Bool {
   every cover in @covers {
     cover.requirement < requirements.size
-      and bans.is_at(@steps, requirements[cover.requirement], cover.at)
+      and is_at(@steps, requirements[cover.requirement], cover.at)
   }
 }
 
@@ -50,7 +41,7 @@ spec fn Plan.accounts_for_all(self) -> Bool {
 
 fn FlowGraph.passes_audit(self, plan: Plan, impossible: [Steps]) -> Bool {
   claim result
-    == ((every walk in plan.walks { @is_walk(walk.steps) and bans.avoids(walk.steps, impossible) })
+    == ((every walk in plan.walks { @is_walk(walk.steps) and avoids(walk.steps, impossible) })
       and (every walk in plan.walks { walk.is_truthful(plan.requirements) })
       and (every walk in plan.already_run { walk.is_truthful(plan.requirements) })
       and plan.accounts_for_all())

@@ -37,8 +37,24 @@ fn links_between(names: Set<Text>, edges: Set<(Text, Text)>) -> Links? {
   Links.new(node_count, numbered)
 }
 
-fn FlowGraph.named(self, path: [Int]) -> Steps { path.map(node => @names.key_at(node)) }
+// Whether the steps are the names of the path's nodes.
+spec fn FlowGraph.spells(self, path: [Int], steps: [Text]) -> Bool {
+  path.size == steps.size
+    and every at, node in path { 0 <= node < @names.size and @names.keys()[node] == steps[at] }
+}
+
+fn FlowGraph.named(self, path: [Int]) -> Steps {
+  claim @spells(path, result)
+
+  path.map(node => @names.key_at(node))
+}
 
 fn FlowGraph.numbered(self, steps: [Text]) -> NodePath {
+  claim @spells(result, steps)
+
   steps.map(name => number_of(@names, name))
+}
+
+spec fn FlowGraph.spells_all(self, paths: [NodePath], listed: [Steps]) -> Bool {
+  paths.size == listed.size and every index, path in paths { @spells(path, listed[index]) }
 }

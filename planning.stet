@@ -2,9 +2,6 @@
 
 part of testwalks
 
-// A kind of path that should be covered.
-pub type Criterion = edges | edge_pairs | prime_paths
-
 pub data Options {
   cover: List<Criterion> = [:edges, :edge_pairs, :prime_paths],
 
@@ -74,7 +71,7 @@ pub fn FlowGraph.plan(self, options: Options = Options {}) -> Plan fails BadOpti
   claim if fails TooManyPaths(_) { options.search_limit is not none }
   claim if succeeds {
     every walk in result.walks {
-      @is_walk(walk.steps) and bans.avoids(walk.steps, options.impossible)
+      @is_walk(walk.steps) and avoids(walk.steps, options.impossible)
     }
   }
 
@@ -82,6 +79,7 @@ pub fn FlowGraph.plan(self, options: Options = Options {}) -> Plan fails BadOpti
     every walk in result.walks + result.already_run { walk.is_truthful(result.requirements) }
   }
 
+  claim if succeeds { @is_exact_list(result.requirements, options.cover) }
   claim if succeeds { result.reports(options.already_run) }
   claim if succeeds { result.accounts_for_all() }
   claim if succeeds {
@@ -97,6 +95,8 @@ pub fn FlowGraph.plan(self, options: Options = Options {}) -> Plan fails BadOpti
 
 // Returns a plan that may have spare walks.
 fn FlowGraph.draft(self, options: Options) -> Plan {
+  claim if fails { options.search_limit is not none }
+  claim if succeeds { @is_exact_list(result.requirements, options.cover) }
   claim if succeeds { result.reports(options.already_run) }
 
   course = @course(options.impossible)
@@ -120,7 +120,12 @@ fn FlowGraph.draft(self, options: Options) -> Plan {
 
   goals = survey.goals(requirements, is_open, tracker)
   walks = tour.walks(course, goals).map(path => @described(path, requirements, tracker))
-  Plan { requirements: requirements.map(path => @named(path)), walks, already_run, uncoverable }
+  Plan {
+    requirements: @listed(requirements, proof_only(options.cover)),
+    walks,
+    already_run,
+    uncoverable,
+  }
 }
 
 fn FlowGraph.check_options(self, options: Options) fails BadOptions {
@@ -141,7 +146,7 @@ fn FlowGraph.check_options(self, options: Options) fails BadOptions {
 }
 
 fn FlowGraph.flaw_in_walk(self, steps: [Text], banned: Bans) -> Flaw? {
-  claim (result is none) == (@is_walk(steps) and bans.avoids(steps, banned.listed))
+  claim (result is none) == (@is_walk(steps) and avoids(steps, banned.listed))
 
   if @flaw_in_path(steps) is some(flaw) { return flaw }
   if not @starts.has(steps[0]) { return :not_from_a_start }
@@ -172,20 +177,4 @@ fn FlowGraph.course(self, impossible: [Steps]) -> Course {
 
 fn FlowGraph.described(self, walk: [Int], requirements: [NodePath], tracker: Tracker) -> Walk {
   Walk { steps: @named(walk), covers: survey.covers(walk, requirements, tracker) }
-}
-
-// A path that meets several criteria is listed once.
-fn FlowGraph.requirements(self, options: Options) -> List<NodePath> {
-  var found = Set<NodePath>()
-  for criterion in options.cover {
-    listed = match criterion {
-      :edges => paths.edges(@links)
-      :edge_pairs => paths.edge_pairs(@links)
-      :prime_paths => primes.prime_paths(@links, options.search_limit)
-    }
-
-    for path in take listed { found.put(path) }
-  }
-
-  found.into_list()
 }

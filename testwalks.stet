@@ -3,13 +3,14 @@
 
 pub module
 
-part numbering, planning, pruning, audit
+part numbering, listing, planning, pruning, audit, proofs/listing
 
 import graph { Count }
 import ./engine/bans { Bans }
 import ./engine/links { Links, NodePath }
 import ./engine/paths
 import ./engine/primes
+import ./engine/sequences { avoids, contains, is_at, is_simple }
 import ./engine/survey
 import ./engine/tour
 import ./engine/tracker { Course, Tracker }
@@ -110,18 +111,4 @@ fn mentioned_names(edges: [(Text, Text)]) -> Set<Text> {
   }
 
   names
-}
-
-// Returns every path of two edges, as its three nodes.
-pub fn FlowGraph.edge_pairs(self) -> List<Steps> {
-  paths.edge_pairs(@links).map(path => @named(path))
-}
-
-// Returns the loop-free paths and simple loops that aren't part of any longer one. A loop ends with
-// the node that it began at, and is listed once from each of its nodes.
-//
-// Their number can be exponential in the graph's size. To bound the time and memory, pass
-// `search_limit`, which is how many loop-free paths the search may try.
-pub fn FlowGraph.prime_paths(self, search_limit: Size? = none) -> List<Steps> fails TooManyPaths {
-  primes.prime_paths(@links, search_limit).map(path => @named(path))
 }

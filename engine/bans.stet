@@ -1,15 +1,7 @@
 // Finds impossible sequences in a walk, by its nodes' names. This shares nothing with the tracker,
 // so it can judge the walks that were built with one.
 
-pub spec fn is_at(steps: [Text], sequence: [Text], at: Int) -> Bool {
-  0 <= at <= steps.size - sequence.size and steps[at..at + sequence.size] == sequence
-}
-
-pub spec fn avoids(steps: [Text], sequences: [List<Text>]) -> Bool {
-  every sequence in sequences {
-    every at in 0..steps.size + 1 { not is_at(steps, sequence, at) }
-  }
-}
+import ./sequences { avoids, is_at }
 
 // The sets let a search take one lookup for each size, however many sequences there are.
 pub type Bans {

@@ -3,17 +3,9 @@
 part proofs/primes
 
 import ./links { Links, NodePath }
+import ./sequences { is_simple }
 
-// No node comes twice, except that the last may be the first.
-pub spec fn is_simple<T: Exact>(path: [T]) -> Bool {
-  every later in 0..path.size {
-    every earlier in 0..later {
-      path[earlier] != path[later] or (earlier == 0 and later == path.size - 1)
-    }
-  }
-}
-
-spec fn is_simple_path(links: Links, path: [Int]) -> Bool {
+pub spec fn is_simple_path(links: Links, path: [Int]) -> Bool {
   links.is_path(path) and is_simple(path)
 }
 
