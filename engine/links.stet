@@ -52,7 +52,11 @@ pub fn Links.new(node_count: Count, edges: [(Int, Int)]) -> Links {
 }
 
 // In ascending order.
-pub inline fn Links.successors(self, node: Int) -> [u32] { @lists[node] }
+pub inline fn Links.successors(self, node: Int) -> [u32] {
+  require 0 <= node < @node_count
+
+  @lists[node]
+}
 
 pub fn Links.reversed(self) -> Links {
   claim result.node_count == @node_count

@@ -7,127 +7,80 @@
 
 import graph { Graph }
 import ./links { Links, NodePath }
+import ./trie { Overlap, Trie, is_level, no_later_level }
 
 // Where walks may go.
 pub data Course { links: Links, starts: List<Int>, finishes: Set<Int>, impossible: List<NodePath> }
 
-// The states below the graph's node count are the single nodes, and have their numbers.
-pub type Tracker {
-  links: Links,
-  states: List<State> = [],
-  moves: List<u32> = [],      // For each state, the next state by each of its node's links.
-  shorter_match: List<u32?>,  // For each path, the longest other path that it ends with.
-}
+pub type Tracker { trie: Trie, marks: Marks }
+  claim every state in 0..@trie.states.size { @trie.is_linked(state) }
 
-type State {
-  node: u32,
-  first_move: Int,
-  longest_match: u32? = none,  // The longest path that this state ends with.
-  is_banned: Bool = false,     // Whether it ends with an impossible sequence.
+// What each state's word ends with.
+type Marks {
+  longest_match: List<u32?>,  // For each state, the longest path that it ends with.
+  shorter_match: List<u32?>,  // For each path, the longest other path that it ends with.
+  is_banned: List<Bool>,      // For each state, whether it ends with an impossible sequence.
 }
 
 // The paths have to follow the course's links, and differ from each other.
 pub fn Tracker.new(course: Course, paths: [NodePath]) -> Tracker {
-  var tracker = Tracker { links: course.links, shorter_match: List.filled(paths.size, none) }
-  for node in 0..course.links.node_count { _ = tracker.add_state(node) }
-  for number, path in paths {
-    state = tracker.add_path(path)
-    tracker.states[state].longest_match = u32(number)
+  var trie = Trie.new(course.links)
+  path_states = trie.add_all(paths)
+  banned_states = trie.add_all(course.impossible)
+  var marks = Marks.new(trie.states.size, path_states, banned_states)
+  var level = trie.first_level()
+  var size = 1
+  while not level.is_empty() {
+    invariant is_level(level, trie.words, size) and trie.is_linked_below(size)
+
+    marks.inherit(level)
+    level = trie.link(level, proof_only(size))
+    size += 1
   }
 
-  for sequence in course.impossible {
-    state = tracker.add_path(sequence)
-    tracker.states[state].is_banned = true
-  }
-
-  tracker.link_overlaps()
-  tracker
+  proof no_later_level(trie.words, size)
+  Tracker { trie, marks }
 }
 
-// Until the overlaps are linked, a move to a single node's state means that no path goes that way.
-fn Tracker.add_state(edit self, node: Int) -> Int {
-  @states.push(State { node: u32(node), first_move: @moves.size })
-  @moves.extend(@links.successors(node))
-  @states.size - 1
+// Marks just the states whose whole words are paths or impossible sequences.
+fn Marks.new(state_count: Size, path_states: [u32], banned_states: [u32]) -> Marks {
+  var longest_match: List<u32?> = List.filled(state_count, none)
+  for path, state in path_states { longest_match[state] = u32(path) }
+  var is_banned = List.filled(state_count, false)
+  for state in banned_states { is_banned[state] = true }
+  Marks { longest_match, shorter_match: List.filled(path_states.size, none), is_banned }
 }
 
-fn Tracker.add_path(edit self, path: [Int]) -> Int {
-  var state = path[0]
-  for node in path[1..] {
-    move = @move_to(state, node)
-    if @moves[move] < @links.node_count {
-      added = @add_state(node)
-      @moves[move] = u32(added)
-    }
-
-    state = @moves[move]
-  }
-
-  state
-}
-
-// Gives each state what it inherits from its fallback, which is the longest other state that it
-// ends with. A fallback is shorter, so going breadth first completes it before it's needed. It has
-// the same node, so its moves are in the same order.
-fn Tracker.link_overlaps(edit self) {
-  var queue = Deque<(Int, Int)>()
-  for node in 0..@links.node_count {
-    for choice, successor in @links.successors(node) {
-      next = Int(@moves[@states[node].first_move + choice])
-      if next >= @links.node_count { queue.push_back((next, Int(successor))) }
-    }
-  }
-
-  while queue.pop_front() is some((number, fallback_number)) {
-    fallback = @states[fallback_number]
-    edit state = @states[number]
-    if fallback.is_banned { state.is_banned = true }
-    if state.longest_match is some(path) {
-      @shorter_match[path] = fallback.longest_match
+// Gives each of a level's states the marks of its fallback.
+fn Marks.inherit(edit self, level: [Overlap]) {
+  for overlap in level {
+    fallback = overlap.fallback else continue
+    if @is_banned[fallback] { @is_banned[overlap.state] = true }
+    if @longest_match[overlap.state] is some(path) {
+      @shorter_match[path] = @longest_match[fallback]
     } else {
-      state.longest_match = fallback.longest_match
-    }
-
-    for choice in 0..@links.successors(state.node).size {
-      inherited = @moves[fallback.first_move + choice]
-      edit next = @moves[state.first_move + choice]
-      if next < @links.node_count {
-        next = inherited
-      } else {
-        queue.push_back((Int(next), Int(inherited)))
-      }
+      @longest_match[overlap.state] = @longest_match[fallback]
     }
   }
 }
 
-fn Tracker.move_to(self, state: Int, node: Int) -> Int {
-  successors = @links.successors(@states[state].node)
-  choice = successors.partition_point(successor => successor < node)
-  if successors.get(choice) != u32(node) { panic("a path has to follow the links") }
-  @states[state].first_move + choice
-}
+pub fn Tracker.state_count(self) -> Size { @trie.states.size }
 
-pub fn Tracker.state_count(self) -> Size { @states.size }
-
-pub fn Tracker.node_of(self, state: Int) -> Int { @states[state].node }
+pub fn Tracker.node_of(self, state: Int) -> Int { @trie.states[state].node }
 
 // Returns the state after each of a walk's nodes.
-pub fn Tracker.states_along(self, walk: [Int]) -> List<Int> {
-  var states: List<Int> = [walk[0]]
-  for node in walk[1..] { states.push(@moves[@move_to(states[states.size - 1], node)]) }
-  states
-}
+pub fn Tracker.states_along(self, walk: [Int]) -> List<Int> { @trie.states_along(walk) }
 
 pub fn Tracker.has_impossible(self, walk: [Int]) -> Bool {
-  @states_along(walk).any(state => @states[state].is_banned)
+  @states_along(walk).any(state => @marks.is_banned[state])
 }
 
 // Visits each path that a walk has just completed if it's in this state, longest first.
 pub fn Tracker.each_match(self, state: Int, visit: fn(Int)) {
-  var next = @states[state].longest_match
+  var next = @marks.longest_match[state]
   while next is some(path) {
     visit(path)
-    next = @shorter_match[path]
+    next = @marks.shorter_match[path]
   }
 }
 
@@ -136,23 +89,23 @@ pub fn Tracker.each_match(self, state: Int, visit: fn(Int)) {
 pub data Maze { moves: Graph, begin: Size, end: Size, is_reached: List<Bool>, can_end: List<Bool> }
 
 pub fn Tracker.maze(self, course: Course) -> Maze {
-  begin = @states.size
+  begin = @state_count()
   end = begin + 1
+  is_banned = @marks.is_banned
   var moves = Graph.new()
-  for state in @states {
-    if not state.is_banned {
-      moves_from_here = @moves[state.first_move..][..@links.successors(state.node).size]
-      for next in moves_from_here {
-        if not @states[next].is_banned { moves.add(next) }
+  for state in 0..@state_count() {
+    if not is_banned[state] {
+      for next in @trie.moves_from(state) {
+        if not is_banned[next] { moves.add(next) }
       }
 
-      if course.finishes.has(Int(state.node)) { moves.add(end) }
+      if course.finishes.has(@node_of(state)) { moves.add(end) }
     }
 
     moves.end_node()
   }
 
-  moves.add_all(course.starts.filter(start => not @states[start].is_banned))
+  moves.add_all(course.starts.filter(start => not is_banned[start]))
   moves.end_node()  // That was begin.
   moves.end_node()  // No move leaves end.
 

@@ -1,0 +1,331 @@
+// The states and moves of an Aho-Corasick automaton whose letters are the graph's nodes.
+//
+// Each state stands for a *word*, which is a single node or the beginning of a path that was added.
+// Once the trie is linked, a walk is always in the state of the longest word that it ends with.
+
+part proofs/trie
+
+import ./endings { ends_with, has_beginnings, is_longest }
+import ./links { Links, NodePath }
+
+// The states below the graph's node count are the single nodes, and have their numbers.
+pub type Trie {
+  pub readonly links: Links,
+  pub readonly states: List<State>,
+  pub readonly words: ProofOnly<List<NodePath>>,
+  moves: List<u32>,  // For each state, the next state by each of its node's links.
+}
+  claim is_laid_out(@links, @states, @moves.size)
+  claim are_words(@links, @states, @words)
+
+pub data State { node: u32, first_move: Int }
+
+// Whether the state's moves only lead to the words that are one node longer than its own. Where
+// there's no such word, a move leads to the single node.
+pub spec fn Trie.is_bare(self, state: Int) -> Bool {
+  0 <= state < @states.size and every choice, node in @links.successors(@states[state].node) {
+    is_bare_move(@words, @words[state], node, @moves[@states[state].first_move + choice])
+  }
+}
+
+// Whether each of the state's moves leads to the longest word that the walk then ends with.
+pub spec fn Trie.is_linked(self, state: Int) -> Bool {
+  0 <= state < @states.size and every choice, node in @links.successors(@states[state].node) {
+    is_longest(Int(@moves[@states[state].first_move + choice]), @words, @words[state] + [Int(node)])
+  }
+}
+
+pub spec fn Trie.is_all_bare(self) -> Bool {
+  every state in 0..@states.size { @is_bare(state) }
+}
+
+pub spec fn Trie.is_linked_below(self, size: Int) -> Bool {
+  every state, word in @words {
+    if word.size < size { @is_linked(state) } else { @is_bare(state) }
+  }
+}
+
+pub fn Trie.new(links: Links) -> Trie {
+  claim identical(result.links, links) and result.is_all_bare()
+
+  var states = List<State>(), moves = List<u32>()
+  spec var words: [NodePath] = []
+  for node in 0..links.node_count {
+    invariant states.size == node and words.size == node and is_laid_out(links, states, moves.size)
+    invariant every at, state in states { state.node == at and words[at] == [at] }
+    invariant every state in states {
+      every choice, next in links.successors(state.node) {
+        moves[state.first_move + choice] == next
+      }
+    }
+
+    states.push(State { node: u32(node), first_move: moves.size })
+    moves.extend(links.successors(node))
+    spec words = words + [[node]]
+  }
+
+  Trie { links, states, words: proof_only(words), moves }
+}
+
+// Returns the state for each whole path. The paths have to follow the links.
+pub fn Trie.add_all(edit self, paths: [NodePath]) -> List<u32> {
+  proved require @is_all_bare()
+  claim @is_all_bare() and @extends(old self)
+  claim are_states_of(result, paths, @words)
+
+  var ends = List<u32>()
+  for done, path in paths {
+    invariant @is_all_bare() and @extends(old self) and are_states_of(ends, paths[..done], @words)
+
+    ends.push(u32(@add(path)))
+  }
+
+  ends
+}
+
+pub spec fn are_states_of(states: [u32], paths: [NodePath], words: [NodePath]) -> Bool {
+  states.size == paths.size
+    and every index, state in states { state < words.size and words[state] == paths[index] }
+}
+
+pub spec fn Trie.extends(self, earlier: Trie) -> Bool {
+  identical(@links, earlier.links) and earlier.words.is_prefix_of(@words)
+}
+
+fn Trie.add(edit self, path: [Int]) -> Int {
+  require 0 <= path[0] < @links.node_count
+  proved require @is_all_bare()
+  claim @is_all_bare() and @extends(old self)
+  claim 0 <= result < @words.size and @words[result] == path
+
+  var state = path[0]
+  for at in 1..path.size {
+    invariant @is_all_bare() and @extends(old self)
+    invariant 0 <= state < @words.size and @words[state] == path[..at]
+
+    state = @add_step(state, path[at])
+  }
+
+  state
+}
+
+fn Trie.add_step(edit self, state: Int, node: Int) -> Int {
+  proved require @is_all_bare() and 0 <= state < @states.size
+  claim @is_all_bare() and @extends(old self)
+  claim 0 <= result < @words.size and @words[result] == @words[state] + [node]
+
+  choice = @choice_of(state, node)
+  move = @states[state].first_move + choice
+  prove is_bare_move(@words, @words[state], node, @moves[move])
+  if @moves[move] >= @links.node_count { return @moves[move] }
+
+  added = @states.size
+  @states.push(State { node: u32(node), first_move: @moves.size })
+  @moves.extend(@links.successors(node))
+  @moves[move] = u32(added)
+  @words = proof_only(@words + [@words[state] + [node]])
+  proof still_words(@links, old @states, old @words, state, @states[added])
+  prove every other in 0..added {
+    every way, next in @links.successors(@states[other].node) {
+      is_bare_move(@words, @words[other], next, @moves[@states[other].first_move + way])
+    }
+  } by {
+    prove (old self).is_bare(other)
+    prove (other == state and way == choice) == (@words[other] + [Int(next)] == @words[added])
+    prove (other == state and way == choice) == (@states[other].first_move + way == move)
+  }
+
+  prove every next in @links.successors(node) { not @words.has(@words[added] + [Int(next)]) } by {
+    prove (@words[added] + [Int(next)])[..@words[added].size] == @words[added]
+  }
+
+  added
+}
+
+// Returns which of the state's moves goes to a node.
+fn Trie.choice_of(self, state: Int, node: Int) -> Int {
+  claim 0 <= state < @states.size and 0 <= node < @links.node_count
+  claim @links.successors(@states[state].node).get(result) == u32(node)
+
+  successors = @links.successors(@states[state].node)
+  choice = successors.partition_point(successor => successor < node)
+  if successors.get(choice) != u32(node) { panic("a path has to follow the links") }
+  choice
+}
+
+// A state, and the longest other state that its word ends with. A single node has no fallback.
+pub data Overlap { state: Int, fallback: Int? }
+
+// Whether this lists each state whose word has some size, once, with the right fallback.
+pub spec fn is_level(level: [Overlap], words: [NodePath], size: Int) -> Bool {
+  is_part_of_level(level, words, size)
+    and every state, word in words { word.size != size or lists(level, state) }
+}
+
+pub spec fn is_part_of_level(level: [Overlap], words: [NodePath], size: Int) -> Bool {
+  size > 0 and level.all_distinct(overlap => overlap.state) and every overlap in level {
+    0 <= overlap.state < words.size
+      and words[overlap.state].size == size
+      and is_longest(overlap.fallback, words, words[overlap.state][1..])
+  }
+}
+
+pub spec fn lists(level: [Overlap], state: Int) -> Bool {
+  any overlap in level { overlap.state == state }
+}
+
+pub fn Trie.first_level(self) -> List<Overlap> {
+  claim is_level(result, @words, 1)
+
+  level = List.filled_by(@links.node_count, state => Overlap { state, fallback: none })
+  prove every state in 0..@links.node_count { level[state].state == state }
+  level
+}
+
+// Gives each of a level's states the moves that it inherits from its fallback, and returns the next
+// level. A fallback is shorter, so going by levels completes it before it's needed.
+pub fn Trie.link(edit self, level: [Overlap], size: ProofOnly<Int>) -> List<Overlap> {
+  proved require is_level(level, @words, size) and @is_linked_below(size)
+  claim @has_same_states(old self)
+  claim is_level(result, @words, size + 1) and @is_linked_below(size + 1)
+
+  var next_level = List<Overlap>()
+  for done, overlap in level {
+    invariant @has_same_states(old self) and is_part_of_level(next_level, @words, size + 1)
+    invariant every state, word in @words {
+      if word.size < size or lists(level[..done], state) {
+        @is_linked(state)
+      } else {
+        @is_bare(state)
+      }
+    }
+
+    invariant every state, word in @words {
+      lists(next_level, state)
+        == any parent in level[..done] { is_child(word, @words[parent.state]) }
+    }
+
+    prove not lists(level[..done], overlap.state)
+    @link_state(overlap, edit next_level)
+  }
+
+  prove every state, word in @words {
+    if word.size == size + 1 { lists(next_level, state) }
+  } by {
+    if @words.find(word[..size]) is some(parent) {
+      prove lists(level, parent) and is_child(word, @words[parent])
+    }
+  }
+
+  next_level
+}
+
+pub spec fn Trie.has_same_states(self, other: Trie) -> Bool {
+  identical(@links, other.links)
+    and identical(@states, other.states)
+    and identical(@words, other.words)
+    and @moves.size == other.moves.size
+}
+
+// A fallback has the same node as its state, so its moves are in the same order.
+fn Trie.link_state(edit self, overlap: Overlap, edit next_level: List<Overlap>) {
+  proved require @is_bare(overlap.state)
+  spec word = old @words[overlap.state]
+  proved require is_longest(overlap.fallback, @words, @words[overlap.state][1..])
+  proved require if overlap.fallback is some(fallback) { @is_linked(fallback) }
+  proved require is_part_of_level(next_level, @words, @words[overlap.state].size + 1)
+  proved require every listed in next_level {
+    not is_child(@words[listed.state], @words[overlap.state])
+  }
+
+  claim @has_same_states(old self) and @is_linked(overlap.state)
+  claim every other in 0..@states.size {
+    other == overlap.state
+      or (@is_linked(other) == (old self).is_linked(other)
+        and @is_bare(other) == (old self).is_bare(other))
+  }
+
+  claim is_part_of_level(next_level, @words, word.size + 1)
+  claim every state, child in @words {
+    lists(next_level, state) == (lists(old next_level, state) or is_child(child, word))
+  }
+
+  first_move = @states[overlap.state].first_move
+  successors = @links.successors(@states[overlap.state].node)
+  for choice, node in successors {
+    invariant @has_same_states(old self) and is_part_of_level(next_level, @words, word.size + 1)
+    invariant every move, next in @moves {
+      first_move <= move < first_move + choice or next == old @moves[move]
+    }
+
+    invariant every earlier in 0..choice {
+      is_longest(Int(@moves[first_move + earlier]), @words, word + [Int(successors[earlier])])
+    }
+
+    invariant every state, child in @words {
+      lists(next_level, state)
+        == (lists(old next_level, state)
+          or any earlier in 0..choice { child == word + [Int(successors[earlier])] })
+    }
+
+    proof inherits(old self, overlap, choice)
+    inherited = if overlap.fallback is some(fallback) {
+      @moves[@states[fallback].first_move + choice]
+    } else {
+      node
+    }
+
+    prove is_longest(Int(inherited), @words, (word + [Int(node)])[1..])
+    prove is_bare_move(@words, word, node, @moves[first_move + choice])
+    next = Int(@moves[first_move + choice])
+    if next < @links.node_count {
+      proof endings.longest_without_first(Int(inherited), @words, word + [Int(node)])
+      @moves[first_move + choice] = inherited
+    } else {
+      proof endings.whole_is_longest(next, @words)
+      prove not lists(next_level, next)
+      next_level.push(Overlap { state: next, fallback: Int(inherited) })
+    }
+  }
+
+  proof children_follow_links(old self, overlap.state)
+}
+
+// The next state by each of the links from a state's node.
+pub fn Trie.moves_from(self, state: Int) -> [u32] {
+  @moves[@states[state].first_move..][..@links.successors(@states[state].node).size]
+}
+
+// Returns the state after each of a walk's nodes.
+pub fn Trie.states_along(self, walk: [Int]) -> List<Int> {
+  require 0 <= walk[0] < @links.node_count
+  proved require every state in 0..@states.size { @is_linked(state) }
+  claim result.size == walk.size
+  claim every last, state in result { is_longest(state, @words, walk[..last + 1]) }
+
+  var states: List<Int> = [walk[0]]
+  proof endings.whole_is_longest(walk[0], @words)
+  prove @words[walk[0]] == walk[..1]
+  for at in 1..walk.size {
+    invariant states.size == at
+      and every last, state in states { is_longest(state, @words, walk[..last + 1]) }
+
+    state = states[at - 1]
+    choice = @choice_of(state, walk[at])
+    next = Int(@moves[@states[state].first_move + choice])
+    prove @is_linked(state)
+    proof endings.longest_after_step(@words, walk[..at], state, walk[at], next)
+    prove walk[..at] + [walk[at]] == walk[..at + 1]
+    states.push(next)
+  }
+
+  states
+}
+
+// Once a level is empty, so are all the later ones.
+pub proof fn no_later_level(words: [NodePath], size: Int) {
+  require has_beginnings(words), is_level([], words, size)
+  claim every word in words { word.size < size }
+
+  prove every word in words { word.size < size } by { is_shorter(words, size, word) }
+}
