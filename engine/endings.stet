@@ -58,6 +58,17 @@ pub proof fn longest_without_first(found: Int?, among: [NodePath], walk: [Int]) 
   }
 }
 
+// A walk ends with the same words as its longest word does.
+pub proof fn same_endings(words: [NodePath], walk: [Int], longest: Int, among: [NodePath]) {
+  require is_longest(longest, words, walk), every other in among { words.has(other) }
+  claim 0 <= longest < words.size
+  claim every other in among { ends_with(words[longest], other) == ends_with(walk, other) }
+
+  prove every other in among { ends_with(words[longest], other) == ends_with(walk, other) } by {
+    ending_of_ending(walk, words[longest], other)
+  }
+}
+
 // A walk's longest word is all that needs to be remembered, to find its longest after another step.
 pub proof fn longest_after_step(words: [NodePath], walk: [Int], state: Int, node: Int, next: Int) {
   require has_beginnings(words), is_longest(state, words, walk), 0 <= state < words.size

@@ -23,11 +23,11 @@ pub fn obstacles(course: Course, requirements: [NodePath], tracker: Tracker) -> 
   var is_coverable = List.filled(requirements.size, false)
   for state in 0..tracker.state_count() {
     if maze.is_reached[state] {
-      tracker.each_match(state, path => { is_reached[path] = true })
+      for path in tracker.matches(state) { is_reached[path] = true }
     }
 
     if maze.is_usable(state) {
-      tracker.each_match(state, path => { is_coverable[path] = true })
+      for path in tracker.matches(state) { is_coverable[path] = true }
     }
   }
 
@@ -41,16 +41,23 @@ pub fn obstacles(course: Course, requirements: [NodePath], tracker: Tracker) -> 
 // Returns the open requirements that aren't part of another open one. Walks that cover these cover
 // all of the rest.
 pub fn goals(requirements: [NodePath], is_open: [Bool], tracker: Tracker) -> List<NodePath> {
+  claim if requirements.all_distinct(path => path) { result.all_distinct(path => path) }
+
   var is_goal = copy is_open
   for outer, path in requirements {
     if not is_open[outer] { continue }
     for state in tracker.states_along(path) {
-      tracker.each_match(state, inner => if inner != outer { is_goal[inner] = false })
+      for inner in tracker.matches(state) {
+        if inner != outer { is_goal[inner] = false }
+      }
     }
   }
 
   var found = List<NodePath>()
   for number, path in requirements {
+    invariant every goal in found { requirements[..number].has(goal) }
+    invariant if requirements.all_distinct(each => each) { found.all_distinct(each => each) }
+
     if is_goal[number] { found.push(path) }
   }
 
@@ -64,9 +71,10 @@ pub data Cover { requirement: Size, at: Size }
 pub fn covers(walk: [Int], requirements: [NodePath], tracker: Tracker) -> List<Cover> {
   var found = List<Cover>(), seen = Set<Int>()
   for last, state in tracker.states_along(walk) {
-    tracker.each_match(state, requirement => if seen.add(requirement) {
+    for requirement in tracker.matches(state) {
+      if not seen.add(requirement) { continue }
       found.push(Cover { requirement, at: last + 1 - requirements[requirement].size })
-    })
+    }
   }
 
   found

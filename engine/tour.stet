@@ -9,6 +9,8 @@ import ./tracker { Course, Maze, Tracker }
 
 // Every goal has to be coverable, and none may be part of another.
 pub fn walks(course: Course, goals: [NodePath]) -> List<NodePath> {
+  proved require goals.all_distinct(goal => goal)
+
   tracker = Tracker.new(course, goals)
   maze = tracker.maze(course)
   regions = maze.moves.strongly_connected_components()
@@ -69,10 +71,10 @@ fn Checklist.new(tracker: Tracker, maze: Maze, regions: Components, goal_count: 
   var first_states: List<Int?> = List.filled(goal_count, none)
   for state in 0..tracker.state_count() {
     if not maze.is_usable(state) { continue }
-    tracker.each_match(state, goal => {
+    for goal in tracker.matches(state) {
       goal_at[state] = goal
       if first_states[goal] is none { first_states[goal] = state }
-    })
+    }
   }
 
   homes = first_states.map(state => Int(regions.labels[state else panic("each goal is coverable")]))

@@ -6,62 +6,49 @@
 // route that keeps out of the banned states avoids every impossible sequence.
 
 import graph { Graph }
+import ./endings { ends_with, is_longest }
 import ./links { Links, NodePath }
-import ./trie { Overlap, Trie, is_level, no_later_level }
+import ./marks { Marks, Subject }
+import ./trie { Trie, is_level, no_later_level }
 
 // Where walks may go.
 pub data Course { links: Links, starts: List<Int>, finishes: Set<Int>, impossible: List<NodePath> }
 
 pub type Tracker { trie: Trie, marks: Marks }
   claim every state in 0..@trie.states.size { @trie.is_linked(state) }
+  claim @marks.are_done() and @marks.subject.words == @trie.words
 
-// What each state's word ends with.
-type Marks {
-  longest_match: List<u32?>,  // For each state, the longest path that it ends with.
-  shorter_match: List<u32?>,  // For each path, the longest other path that it ends with.
-  is_banned: List<Bool>,      // For each state, whether it ends with an impossible sequence.
+// Whether this tracks just these paths on this course.
+pub spec fn Tracker.tracks(self, course: Course, paths: [NodePath]) -> Bool {
+  identical(@trie.links, course.links)
+    and @marks.subject.paths == paths
+    and @marks.subject.impossible == course.impossible
 }
 
-// The paths have to follow the course's links, and differ from each other.
+// The paths have to follow the course's links.
 pub fn Tracker.new(course: Course, paths: [NodePath]) -> Tracker {
+  proved require paths.all_distinct(path => path)
+  claim result.tracks(course, paths)
+
   var trie = Trie.new(course.links)
   path_states = trie.add_all(paths)
   banned_states = trie.add_all(course.impossible)
-  var marks = Marks.new(trie.states.size, path_states, banned_states)
+  spec subject = Subject { words: trie.words, paths, impossible: course.impossible }
+  var marks = Marks.new(trie.states.size, path_states, banned_states, proof_only(subject))
   var level = trie.first_level()
   var size = 1
   while not level.is_empty() {
     invariant is_level(level, trie.words, size) and trie.is_linked_below(size)
+    invariant identical(marks.subject, subject) and marks.are_done_below(size)
+    invariant trie.words == subject.words and identical(trie.links, course.links)
 
-    marks.inherit(level)
+    marks.inherit(level, proof_only(size))
     level = trie.link(level, proof_only(size))
     size += 1
   }
 
   proof no_later_level(trie.words, size)
   Tracker { trie, marks }
-}
-
-// Marks just the states whose whole words are paths or impossible sequences.
-fn Marks.new(state_count: Size, path_states: [u32], banned_states: [u32]) -> Marks {
-  var longest_match: List<u32?> = List.filled(state_count, none)
-  for path, state in path_states { longest_match[state] = u32(path) }
-  var is_banned = List.filled(state_count, false)
-  for state in banned_states { is_banned[state] = true }
-  Marks { longest_match, shorter_match: List.filled(path_states.size, none), is_banned }
-}
-
-// Gives each of a level's states the marks of its fallback.
-fn Marks.inherit(edit self, level: [Overlap]) {
-  for overlap in level {
-    fallback = overlap.fallback else continue
-    if @is_banned[fallback] { @is_banned[overlap.state] = true }
-    if @longest_match[overlap.state] is some(path) {
-      @shorter_match[path] = @longest_match[fallback]
-    } else {
-      @longest_match[overlap.state] = @longest_match[fallback]
-    }
-  }
 }
 
 pub fn Tracker.state_count(self) -> Size { @trie.states.size }
@@ -75,14 +62,8 @@ pub fn Tracker.has_impossible(self, walk: [Int]) -> Bool {
   @states_along(walk).any(state => @marks.is_banned[state])
 }
 
-// Visits each path that a walk has just completed if it's in this state, longest first.
-pub fn Tracker.each_match(self, state: Int, visit: fn(Int)) {
-  var next = @marks.longest_match[state]
-  while next is some(path) {
-    visit(path)
-    next = @marks.shorter_match[path]
-  }
-}
+// Returns each path that a walk has just completed if it's in this state, longest first.
+pub fn Tracker.matches(self, state: Int) -> List<Int> { @marks.matches(state) }
 
 // The moves that a walk may make, as a graph of the tracker's states and two more. The allowed
 // walks are just its routes from `begin` to `end`.
