@@ -31,6 +31,20 @@ spec fn Walk.is_truthful(self, requirements: [Steps]) -> Bool {
   }
 }
 
+// Whether a walk lists just the requirements that are in its steps, each where it first begins.
+spec fn Walk.has_exact_covers(self, requirements: [Steps]) -> Bool {
+  opaque
+  survey.are_covers(@covers, @steps, requirements)
+}
+
+// Whether a new walk has a requirement that's in no other new walk, and in no submitted one.
+spec fn Plan.needs_walk(self, index: Int, submitted: [Steps]) -> Bool {
+  any path in @requirements {
+    (every other, walk in @walks { contains(walk.steps, path) == (other == index) })
+      and every steps in submitted { not contains(steps, path) }
+  }
+}
+
 // Whether each requirement is either covered or listed as uncoverable, and not both.
 spec fn Plan.accounts_for_all(self) -> Bool {
   every requirement in 0..@requirements.size {

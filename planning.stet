@@ -79,6 +79,10 @@ pub fn FlowGraph.plan(self, options: Options = Options {}) -> Plan fails BadOpti
     every walk in result.walks + result.already_run { walk.is_truthful(result.requirements) }
   }
 
+  claim if succeeds {
+    every walk in result.walks + result.already_run { walk.has_exact_covers(result.requirements) }
+  }
+
   claim if succeeds { @is_exact_list(result.requirements, options.cover) }
   claim if succeeds { result.reports(options.already_run) }
   claim if succeeds { result.accounts_for_all() }
@@ -86,10 +90,16 @@ pub fn FlowGraph.plan(self, options: Options = Options {}) -> Plan fails BadOpti
     every index in 0..result.walks.size { is_needed(index, result.walks, result.already_run) }
   }
 
+  // Dropping a walk would lose coverage, going by the walks' steps and not by their `covers`.
+  claim if succeeds {
+    every index in 0..result.walks.size { result.needs_walk(index, options.already_run) }
+  }
+
   @check_options(options)
   var plan = @draft(options)
   plan.walks = without_spares(plan.walks, plan.already_run)
   if not @passes_audit(plan, options.impossible) { panic("the plan failed its audit") }
+  proof needed_by_steps(plan, options.already_run)
   plan
 }
 
@@ -98,6 +108,10 @@ fn FlowGraph.draft(self, options: Options) -> Plan {
   claim if fails { options.search_limit is not none }
   claim if succeeds { @is_exact_list(result.requirements, options.cover) }
   claim if succeeds { result.reports(options.already_run) }
+  claim if succeeds {
+    (every walk in result.walks { walk.has_exact_covers(result.requirements) })
+      and every walk in result.already_run { walk.has_exact_covers(result.requirements) }
+  }
 
   course = @course(options.impossible)
   requirements = @requirements(options)
@@ -110,22 +124,17 @@ fn FlowGraph.draft(self, options: Options) -> Plan {
     is_open[requirement] = false
   }
 
-  already_run = options.already_run.map(steps => {
-    Walk { steps, covers: survey.covers(@numbered(steps), requirements, tracker) }
-  })
-
+  listed = @listed(requirements, proof_only(options.cover))
+  names: ProofOnly<List<Steps>> = proof_only(listed)
+  already_run =
+    options.already_run.map(steps => @described(@numbered(steps), requirements, names, tracker))
   for walk in already_run {
     for cover in walk.covers { is_open[cover.requirement] = false }
   }
 
   goals = survey.goals(requirements, is_open, tracker)
-  walks = tour.walks(course, goals).map(path => @described(path, requirements, tracker))
-  Plan {
-    requirements: @listed(requirements, proof_only(options.cover)),
-    walks,
-    already_run,
-    uncoverable,
-  }
+  walks = tour.walks(course, goals).map(path => @described(path, requirements, names, tracker))
+  Plan { requirements: listed, walks, already_run, uncoverable }
 }
 
 fn FlowGraph.check_options(self, options: Options) fails BadOptions {
@@ -175,6 +184,19 @@ fn FlowGraph.course(self, impossible: [Steps]) -> Course {
   }
 }
 
-fn FlowGraph.described(self, walk: [Int], requirements: [NodePath], tracker: Tracker) -> Walk {
-  Walk { steps: @named(walk), covers: survey.covers(walk, requirements, tracker) }
+// `listed` is the requirements by name.
+fn FlowGraph.described(
+  self,
+  walk: [Int],
+  requirements: [NodePath],
+  listed: ProofOnly<List<Steps>>,
+  tracker: Tracker,
+) -> Walk {
+  proved require @spells_all(requirements, listed) and tracker.paths() == requirements
+  claim @spells(walk, result.steps) and result.has_exact_covers(listed)
+
+  steps = @named(walk)
+  covers = survey.covers(walk, requirements, tracker)
+  proof covers_by_name(self, covers, walk, steps, requirements, listed)
+  Walk { steps, covers }
 }

@@ -21,6 +21,7 @@ spec fn is_needed(index: Int, walks: [Walk], already_run: [Walk]) -> Bool {
 // Keeps a walk only if it's the last chance for a requirement that's still uncovered.
 fn without_spares(walks: [Walk], already_run: [Walk]) -> List<Walk> {
   claim every index in 0..result.size { is_needed(index, result, already_run) }
+  claim every walk in result { walks.has(walk) }
   claim every requirement: Size {
     if any_lists(walks, requirement) {
       any_lists(result, requirement) or any_lists(already_run, requirement)

@@ -1,6 +1,7 @@
 // Terms and lemmas about what a walk ends with.
 
 import ./links { NodePath }
+import ./sequences { is_at }
 
 pub spec fn ends_with(walk: [Int], ending: [Int]) -> Bool {
   opaque
@@ -25,6 +26,11 @@ pub spec fn has_beginnings(words: [NodePath]) -> Bool {
   every word in words {
     word.size == 1 or (word.size > 1 and words.has(word[..word.size - 1]))
   }
+}
+
+pub proof fn ends_at(walk: [Int], last: Int, ending: [Int]) {
+  require 0 <= last < walk.size
+  claim ends_with(walk[..last + 1], ending) == is_at(walk, ending, last + 1 - ending.size)
 }
 
 pub proof fn ending_of_ending(walk: [Int], long: [Int], short: [Int]) {

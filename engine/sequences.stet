@@ -4,6 +4,10 @@ pub spec fn is_at<T: Exact>(steps: [T], sequence: [T], at: Int) -> Bool {
   0 <= at <= steps.size - sequence.size and steps[at..at + sequence.size] == sequence
 }
 
+pub spec fn is_first_at<T: Exact>(steps: [T], sequence: [T], at: Int) -> Bool {
+  is_at(steps, sequence, at) and every earlier in 0..at { not is_at(steps, sequence, earlier) }
+}
+
 // Whether the steps have all of the sequence's nodes in a row.
 pub spec fn contains<T: Exact>(steps: [T], sequence: [T]) -> Bool {
   any at in 0..steps.size + 1 { is_at(steps, sequence, at) }

@@ -1,7 +1,8 @@
 // Works out which requirements can be covered, which to aim for, and which a given walk covers.
 
 import ./links { NodePath }
-import ./tracker { Course, Tracker }
+import ./sequences { contains, is_at, is_first_at }
+import ./tracker { Course, Tracker, completes_at }
 
 // Why no walk can cover a requirement. If several apply, it's the first of them.
 pub type Obstacle = has_impossible_sequence | no_way_from_a_start | no_way_to_a_finish
@@ -67,15 +68,61 @@ pub fn goals(requirements: [NodePath], is_open: [Bool], tracker: Tracker) -> Lis
 // A requirement that a walk covers. `at` is the index in the walk's steps where it first begins.
 pub data Cover { requirement: Size, at: Size }
 
+// Whether the covers are just the requirements that are in the walk, each where it first begins.
+pub spec fn are_covers<T: Exact>(covers: [Cover], walk: [T], requirements: [List<T>]) -> Bool {
+  covers.all_distinct(cover => cover.requirement)
+    and (every cover in covers {
+      cover.requirement < requirements.size
+        and is_first_at(walk, requirements[cover.requirement], cover.at)
+    })
+    and every requirement, path in requirements {
+      not contains(walk, path) or any cover in covers { cover.requirement == requirement }
+    }
+}
+
 // Returns each requirement that a walk covers, once, in the order in which they're completed.
 pub fn covers(walk: [Int], requirements: [NodePath], tracker: Tracker) -> List<Cover> {
+  proved require tracker.paths() == requirements
+  claim are_covers(result, walk, requirements)
+
   var found = List<Cover>(), seen = Set<Int>()
   for last, state in tracker.states_along(walk) {
-    for requirement in tracker.matches(state) {
+    invariant are_first_places(found, seen, walk, requirements)
+    invariant every requirement, path in requirements {
+      seen.has(requirement) or every at in 0..last + 1 - path.size { not is_at(walk, path, at) }
+    }
+
+    proof completes_at(tracker, walk, last, state)
+    completed = tracker.matches(state)
+    for done, requirement in completed {
+      invariant are_first_places(found, seen, walk, requirements)
+      invariant every each, path in requirements {
+        seen.has(each) or every at in 0..last + 1 - path.size { not is_at(walk, path, at) }
+      }
+
+      invariant every earlier in 0..done { seen.has(completed[earlier]) }
+
       if not seen.add(requirement) { continue }
       found.push(Cover { requirement, at: last + 1 - requirements[requirement].size })
     }
   }
 
   found
+}
+
+// Whether the covers are the requirements that have been seen, each where it first begins.
+spec fn are_first_places(
+  covers: [Cover],
+  seen: Set<Int>,
+  walk: [Int],
+  requirements: [NodePath],
+) -> Bool {
+  covers.all_distinct(cover => cover.requirement)
+    and (every cover in covers {
+      cover.requirement < requirements.size
+        and is_first_at(walk, requirements[cover.requirement], cover.at)
+    })
+    and every requirement in 0..requirements.size {
+      seen.has(requirement) == any cover in covers { cover.requirement == requirement }
+    }
 }

@@ -9,6 +9,7 @@ import graph { Graph }
 import ./endings { ends_with, is_longest }
 import ./links { Links, NodePath }
 import ./marks { Marks, Subject }
+import ./sequences { is_at }
 import ./trie { Trie, is_level, no_later_level }
 
 // Where walks may go.
@@ -55,15 +56,58 @@ pub fn Tracker.state_count(self) -> Size { @trie.states.size }
 
 pub fn Tracker.node_of(self, state: Int) -> Int { @trie.states[state].node }
 
+// Whether this is the state that the walk leads to.
+pub spec fn Tracker.is_after(self, state: Int, walk: [Int]) -> Bool {
+  is_longest(state, @trie.words, walk)
+}
+
 // Returns the state after each of a walk's nodes.
-pub fn Tracker.states_along(self, walk: [Int]) -> List<Int> { @trie.states_along(walk) }
+pub fn Tracker.states_along(self, walk: [Int]) -> List<Int> {
+  claim result.size == walk.size
+  claim every last, state in result { @is_after(state, walk[..last + 1]) }
+
+  @trie.states_along(walk)
+}
 
 pub fn Tracker.has_impossible(self, walk: [Int]) -> Bool {
   @states_along(walk).any(state => @marks.is_banned[state])
 }
 
 // Returns each path that a walk has just completed if it's in this state, longest first.
-pub fn Tracker.matches(self, state: Int) -> List<Int> { @marks.matches(state) }
+pub fn Tracker.matches(self, state: Int) -> List<Int> {
+  claim every number in result { 0 <= number < @paths().size }
+  claim every number in 0..@paths().size { result.has(number) == @completes(state, number) }
+
+  @marks.matches(state)
+}
+
+pub spec fn Tracker.paths(self) -> [NodePath] {
+  claim every path in result { path.size > 0 }
+
+  @marks.subject.paths
+}
+
+pub spec fn Tracker.completes(self, state: Int, number: Int) -> Bool {
+  word = @trie.words.get(state) else return false
+  path = @paths().get(number) else return false
+  ends_with(word, path)
+}
+
+// A walk's state says just which paths have ended at its last node.
+pub proof fn completes_at(tracker: Tracker, walk: [Int], last: Int, state: Int) {
+  require 0 <= last < walk.size, tracker.is_after(state, walk[..last + 1])
+  claim 0 <= state < tracker.state_count()
+  claim every number, path in tracker.paths() {
+    tracker.completes(state, number) == is_at(walk, path, last + 1 - path.size)
+  }
+
+  endings.same_endings(tracker.trie.words, walk[..last + 1], state, tracker.paths())
+  prove every path in tracker.paths() {
+    ends_with(walk[..last + 1], path) == is_at(walk, path, last + 1 - path.size)
+  } by {
+    endings.ends_at(walk, last, path)
+  }
+}
 
 // The moves that a walk may make, as a graph of the tracker's states and two more. The allowed
 // walks are just its routes from `begin` to `end`.

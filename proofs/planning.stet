@@ -1,0 +1,71 @@
+// Why what the engine proves by numbers holds of a plan, by names.
+
+part of testwalks
+
+proof fn same_places(graph: FlowGraph, walk: [Int], steps: [Text], path: [Int], sequence: [Text]) {
+  require graph.spells(walk, steps), graph.spells(path, sequence)
+  claim every at in 0..walk.size + 1 { is_at(walk, path, at) == is_at(steps, sequence, at) }
+
+  prove every at in 0..walk.size - path.size + 1 {
+    is_at(walk, path, at) == is_at(steps, sequence, at)
+  } by {
+    one_spelling(graph, walk[at..at + path.size], steps[at..at + path.size], path, sequence)
+  }
+}
+
+proof fn covers_by_name(
+  graph: FlowGraph,
+  covers: [Cover],
+  walk: [Int],
+  steps: [Text],
+  requirements: [NodePath],
+  listed: [Steps],
+) {
+  require graph.spells(walk, steps), graph.spells_all(requirements, listed)
+  require survey.are_covers(covers, walk, requirements)
+  claim survey.are_covers(covers, steps, listed)
+
+  prove every index in 0..listed.size {
+    every at in 0..walk.size + 1 {
+      is_at(walk, requirements[index], at) == is_at(steps, listed[index], at)
+    }
+  } by {
+    same_places(graph, walk, steps, requirements[index], listed[index])
+  }
+}
+
+proof fn lists_what_it_contains(walk: Walk, requirements: [Steps]) {
+  require walk.has_exact_covers(requirements)
+  claim every cover in walk.covers { cover.requirement < requirements.size }
+  claim every requirement, path in requirements {
+    walk.lists(requirement) == contains(walk.steps, path)
+  }
+}
+
+proof fn needed_by_steps(plan: Plan, submitted: [Steps]) {
+  require plan.reports(submitted)
+  require every walk in plan.walks { walk.has_exact_covers(plan.requirements) }
+  require every walk in plan.already_run { walk.has_exact_covers(plan.requirements) }
+  require every index in 0..plan.walks.size { is_needed(index, plan.walks, plan.already_run) }
+  claim every index in 0..plan.walks.size { plan.needs_walk(index, submitted) }
+
+  prove every index, kept in plan.walks { plan.needs_walk(index, submitted) } by {
+    lists_what_it_contains(kept, plan.requirements)
+    prove every cover in kept.covers {
+      if not any_lists(plan.already_run, cover.requirement) and every other, walk in plan.walks {
+        other == index or not walk.lists(cover.requirement)
+      } {
+        plan.needs_walk(index, submitted)
+      }
+    } by {
+      path = plan.requirements[cover.requirement]
+      prove every other, walk in plan.walks { contains(walk.steps, path) == (other == index) } by {
+        lists_what_it_contains(walk, plan.requirements)
+      }
+
+      prove every at, steps in submitted { not contains(steps, path) } by {
+        lists_what_it_contains(plan.already_run[at], plan.requirements)
+      }
+    }
+  }
+}
