@@ -11,6 +11,28 @@ spec fn FlowGraph.is_walk(self, steps: [Text]) -> Bool {
     and every at in 1..steps.size { @edges.has((steps[at - 1], steps[at])) }
 }
 
+spec fn FlowGraph.allows(self, steps: [Text], impossible: [Steps]) -> Bool {
+  @is_walk(steps) and avoids(steps, impossible)
+}
+
+// Whether no allowed walk, of any length, contains the path.
+spec fn FlowGraph.is_uncoverable(self, path: [Text], impossible: [Steps]) -> Bool {
+  opaque
+  every steps: Steps { not (@allows(steps, impossible) and contains(steps, path)) }
+}
+
+spec fn FlowGraph.rightly_gives_up(
+  self,
+  uncoverable: [Uncoverable],
+  requirements: [Steps],
+  impossible: [Steps],
+) -> Bool {
+  uncoverable.all_distinct(blocked => blocked.requirement) and every blocked in uncoverable {
+    blocked.requirement < requirements.size
+      and @is_uncoverable(requirements[blocked.requirement], impossible)
+  }
+}
+
 // Whether the impossible sequences are paths, and the walks that were run are allowed ones.
 spec fn FlowGraph.accepts(self, options: Options) -> Bool {
   (every sequence in options.impossible { @is_path(sequence) })
@@ -35,6 +57,19 @@ spec fn Walk.is_truthful(self, requirements: [Steps]) -> Bool {
 spec fn Walk.has_exact_covers(self, requirements: [Steps]) -> Bool {
   opaque
   survey.are_covers(@covers, @steps, requirements)
+}
+
+// Whether each path that was asked for, and that some allowed walk contains, is in a new walk or a
+// submitted one.
+spec fn FlowGraph.misses_nothing(self, plan: Plan, options: Options) -> Bool {
+  opaque
+  every path: Steps {
+    if (any criterion in options.cover { @meets(criterion, path) })
+        and not @is_uncoverable(path, options.impossible) {
+      (any walk in plan.walks { contains(walk.steps, path) })
+        or any steps in options.already_run { contains(steps, path) }
+    }
+  }
 }
 
 // Whether a new walk has a requirement that's in no other new walk, and in no submitted one.

@@ -85,10 +85,17 @@ pub fn FlowGraph.plan(self, options: Options = Options {}) -> Plan fails BadOpti
 
   claim if succeeds { @is_exact_list(result.requirements, options.cover) }
   claim if succeeds { result.reports(options.already_run) }
+  claim if succeeds {
+    @rightly_gives_up(result.uncoverable, result.requirements, options.impossible)
+  }
+
   claim if succeeds { result.accounts_for_all() }
   claim if succeeds {
     every index in 0..result.walks.size { is_needed(index, result.walks, result.already_run) }
   }
+
+  // A tester who runs the plan misses nothing that an allowed walk could have exercised.
+  claim if succeeds { @misses_nothing(result, options) }
 
   // Dropping a walk would lose coverage, going by the walks' steps and not by their `covers`.
   claim if succeeds {
@@ -100,6 +107,7 @@ pub fn FlowGraph.plan(self, options: Options = Options {}) -> Plan fails BadOpti
   plan.walks = without_spares(plan.walks, plan.already_run)
   if not @passes_audit(plan, options.impossible) { panic("the plan failed its audit") }
   proof needed_by_steps(plan, options.already_run)
+  proof nothing_is_missed(self, plan, options)
   plan
 }
 
@@ -109,6 +117,10 @@ fn FlowGraph.draft(self, options: Options) -> Plan {
   claim if succeeds { @is_exact_list(result.requirements, options.cover) }
   claim if succeeds { result.reports(options.already_run) }
   claim if succeeds {
+    @rightly_gives_up(result.uncoverable, result.requirements, options.impossible)
+  }
+
+  claim if succeeds {
     (every walk in result.walks { walk.has_exact_covers(result.requirements) })
       and every walk in result.already_run { walk.has_exact_covers(result.requirements) }
   }
@@ -117,17 +129,13 @@ fn FlowGraph.draft(self, options: Options) -> Plan {
   requirements = @requirements(options)
   tracker = Tracker.new(course, requirements)
 
-  var uncoverable = List<Uncoverable>(), is_open = List.filled(requirements.size, true)
-  for requirement, obstacle in survey.obstacles(course, requirements, tracker) {
-    reason = obstacle else continue
-    uncoverable.push(Uncoverable { requirement, reason })
-    is_open[requirement] = false
-  }
-
   listed = @listed(requirements, proof_only(options.cover))
   names: ProofOnly<List<Steps>> = proof_only(listed)
   already_run =
     options.already_run.map(steps => @described(@numbered(steps), requirements, names, tracker))
+  uncoverable = @uncoverable(course, requirements, names, tracker, proof_only(options.impossible))
+  var is_open = List.filled(requirements.size, true)
+  for blocked in uncoverable { is_open[blocked.requirement] = false }
   for walk in already_run {
     for cover in walk.covers { is_open[cover.requirement] = false }
   }
@@ -176,12 +184,45 @@ fn FlowGraph.flaw_in_path(self, steps: [Text]) -> Flaw? {
 }
 
 fn FlowGraph.course(self, impossible: [Steps]) -> Course {
+  claim @is_course(result, impossible)
+
   Course {
     links: @links,
     starts: @numbered(@starts.keys()),
     finishes: Set.of(@numbered(@finishes.keys())),
     impossible: impossible.map(sequence => @numbered(sequence)),
   }
+}
+
+fn FlowGraph.uncoverable(
+  self,
+  course: Course,
+  requirements: [NodePath],
+  listed: ProofOnly<List<Steps>>,
+  tracker: Tracker,
+  impossible: ProofOnly<List<Steps>>,
+) -> List<Uncoverable> {
+  proved require @spells_all(requirements, listed) and @is_course(course, impossible)
+  proved require tracker.tracks(course, requirements)
+  claim @rightly_gives_up(result, listed, impossible)
+
+  var found = List<Uncoverable>()
+  for requirement, obstacle in survey.obstacles(course, requirements, tracker) {
+    invariant @rightly_gives_up(found, listed, impossible)
+    invariant every blocked in found { blocked.requirement < requirement }
+
+    reason = obstacle else continue
+    proof uncoverable_by_name(
+      self,
+      course,
+      impossible,
+      requirements[requirement],
+      listed[requirement],
+    )
+    found.push(Uncoverable { requirement, reason })
+  }
+
+  found
 }
 
 // `listed` is the requirements by name.

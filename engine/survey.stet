@@ -2,7 +2,7 @@
 
 import ./links { NodePath }
 import ./sequences { contains, is_at, is_first_at }
-import ./tracker { Course, Tracker, completes_at }
+import ./tracker { Course, Tracker, completes_at, is_completed_somewhere }
 
 // Why no walk can cover a requirement. If several apply, it's the first of them.
 pub type Obstacle = has_impossible_sequence | no_way_from_a_start | no_way_to_a_finish
@@ -17,18 +17,43 @@ Obstacle is Shown {
   }
 }
 
-// Returns each requirement's obstacle, if it has one. The tracker has to be of these requirements.
+pub spec fn is_uncoverable(course: Course, path: [Int]) -> Bool {
+  opaque
+  every walk: NodePath { not (course.allows(walk) and contains(walk, path)) }
+}
+
+// Returns each requirement's obstacle, if it has one.
 pub fn obstacles(course: Course, requirements: [NodePath], tracker: Tracker) -> List<Obstacle?> {
+  proved require tracker.tracks(course, requirements)
+  claim result.size == requirements.size
+  claim every number, path in requirements {
+    result[number] is none or is_uncoverable(course, path)
+  }
+
   maze = tracker.maze(course)
   var is_reached = List.filled(requirements.size, false)
   var is_coverable = List.filled(requirements.size, false)
   for state in 0..tracker.state_count() {
-    if maze.is_reached[state] {
-      for path in tracker.matches(state) { is_reached[path] = true }
+    invariant is_coverable.size == requirements.size
+    invariant every number, flag in is_coverable {
+      flag or every earlier in 0..state {
+        not (maze.is_usable(earlier) and tracker.completes(earlier, number))
+      }
     }
 
-    if maze.is_usable(state) {
-      for path in tracker.matches(state) { is_coverable[path] = true }
+    if not maze.is_reached[state] { continue }
+    completed = tracker.matches(state)
+    flag_all(edit is_reached, completed)
+    if maze.can_end[state] { flag_all(edit is_coverable, completed) }
+  }
+
+  prove every number, path in requirements {
+    if not is_coverable[number] { is_uncoverable(course, path) }
+  } by {
+    prove every walk: NodePath {
+      if course.allows(walk) { not contains(walk, path) }
+    } by {
+      is_completed_somewhere(tracker, course, maze, walk, number)
     }
   }
 
@@ -37,6 +62,13 @@ pub fn obstacles(course: Course, requirements: [NodePath], tracker: Tracker) -> 
     if tracker.has_impossible(requirements[path]) { return :has_impossible_sequence }
     if is_reached[path] { :no_way_to_a_finish } else { :no_way_from_a_start }
   })
+}
+
+fn flag_all(edit flags: List<Bool>, numbers: [Int]) {
+  claim flags.size == old flags.size
+  claim every number, flag in flags { flag == (old flags[number] or numbers.has(number)) }
+
+  for number in numbers { flags[number] = true }
 }
 
 // Returns the open requirements that aren't part of another open one. Walks that cover these cover

@@ -5,15 +5,24 @@
 // next path could use. So a short route between two states joins two paths by their overlap, and a
 // route that keeps out of the banned states avoids every impossible sequence.
 
+part maze
+
 import graph { Graph }
 import ./endings { ends_with, is_longest }
 import ./links { Links, NodePath }
 import ./marks { Marks, Subject }
-import ./sequences { is_at }
-import ./trie { Trie, is_level, no_later_level }
+import ./sequences { avoids, contains, is_at }
+import ./trie { Trie, follows, is_level, no_later_level }
 
 // Where walks may go.
 pub data Course { links: Links, starts: List<Int>, finishes: Set<Int>, impossible: List<NodePath> }
+
+pub spec fn Course.allows(self, walk: [Int]) -> Bool {
+  @links.is_path(walk)
+    and @starts.has(walk[0])
+    and @finishes.has(walk[walk.size - 1])
+    and avoids(walk, @impossible)
+}
 
 pub type Tracker { trie: Trie, marks: Marks }
   claim every state in 0..@trie.states.size { @trie.is_linked(state) }
@@ -108,36 +117,3 @@ pub proof fn completes_at(tracker: Tracker, walk: [Int], last: Int, state: Int) 
     endings.ends_at(walk, last, path)
   }
 }
-
-// The moves that a walk may make, as a graph of the tracker's states and two more. The allowed
-// walks are just its routes from `begin` to `end`.
-pub data Maze { moves: Graph, begin: Size, end: Size, is_reached: List<Bool>, can_end: List<Bool> }
-
-pub fn Tracker.maze(self, course: Course) -> Maze {
-  begin = @state_count()
-  end = begin + 1
-  is_banned = @marks.is_banned
-  var moves = Graph.new()
-  for state in 0..@state_count() {
-    if not is_banned[state] {
-      for next in @trie.moves_from(state) {
-        if not is_banned[next] { moves.add(next) }
-      }
-
-      if course.finishes.has(@node_of(state)) { moves.add(end) }
-    }
-
-    moves.end_node()
-  }
-
-  moves.add_all(course.starts.filter(start => not is_banned[start]))
-  moves.end_node()  // That was begin.
-  moves.end_node()  // No move leaves end.
-
-  is_reached = moves.reached([begin])
-  can_end = moves.reversed().reached([end])
-  Maze { moves, begin, end, is_reached, can_end }
-}
-
-// Whether some allowed walk goes through a state.
-pub fn Maze.is_usable(self, state: Int) -> Bool { @is_reached[state] and @can_end[state] }

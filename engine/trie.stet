@@ -293,6 +293,8 @@ fn Trie.link_state(edit self, overlap: Overlap, edit next_level: List<Overlap>) 
 
 // The next state by each of the links from a state's node.
 pub fn Trie.moves_from(self, state: Int) -> [u32] {
+  require 0 <= state < @states.size
+
   @moves[@states[state].first_move..][..@links.successors(@states[state].node).size]
 }
 
@@ -320,6 +322,51 @@ pub fn Trie.states_along(self, walk: [Int]) -> List<Int> {
   }
 
   states
+}
+
+pub spec fn Trie.leads(self, from: Int, to: Int) -> Bool {
+  0 <= from < @states.size and any next in @moves_from(from) { next == to }
+}
+
+// The state that a walk leads to, if it follows the links.
+pub spec fn Trie.state_after(self, walk: [Int]) -> Int {
+  last = walk.last() else return -1
+  if walk.size == 1 { return last }
+  state = @state_after(walk[..walk.size - 1])
+  if not (0 <= state < @states.size) { return -1 }
+  choice = @links.successors(@states[state].node).find_where(node => node == last) else return -1
+  Int(@moves[@states[state].first_move + choice])
+}
+
+// Any walk along the links makes the trie's moves, and is in the state of its longest word.
+pub proof fn follows(trie: Trie, walk: [Int]) {
+  require trie.links.is_path(walk), every state in 0..trie.states.size { trie.is_linked(state) }
+
+  spec end = trie.state_after(walk)
+  claim 0 <= end < trie.states.size and trie.states[end].node == walk[walk.size - 1]
+  claim is_longest(end, trie.words, walk)
+  claim if walk.size == 1 {
+    end == walk[0]
+  } else {
+    trie.leads(trie.state_after(walk[..walk.size - 1]), end)
+  }
+
+  decreases walk.size
+
+  if walk.size == 1 {
+    prove trie.words[end] == walk
+    endings.whole_is_longest(end, trie.words)
+  } else {
+    front = walk[..walk.size - 1]
+    last = walk[walk.size - 1]
+    follows(trie, front)
+    state = trie.state_after(front)
+    prove trie.is_linked(state) and trie.links.has(trie.states[state].node, last)
+    prove is_longest(end, trie.words, trie.words[state] + [last])
+    endings.longest_after_step(trie.words, front, state, last, end)
+    prove front + [last] == walk
+    prove ends_with(walk, trie.words[end])
+  }
 }
 
 // Once a level is empty, so are all the later ones.

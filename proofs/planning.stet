@@ -34,6 +34,46 @@ proof fn covers_by_name(
   }
 }
 
+// Whether the course has the graph's edges, starts and finishes, and just these impossible
+// sequences.
+spec fn FlowGraph.is_course(self, course: Course, impossible: [Steps]) -> Bool {
+  identical(course.links, @links)
+    and @spells_all(course.impossible, impossible)
+    and every node, name in @names.keys() {
+      (course.starts.has(node) or not @starts.has(name))
+        and (course.finishes.has(node) or not @finishes.has(name))
+    }
+}
+
+proof fn uncoverable_by_name(
+  graph: FlowGraph,
+  course: Course,
+  impossible: [Steps],
+  path: [Int],
+  named: [Text],
+) {
+  require graph.is_course(course, impossible),
+    graph.spells(path, named),
+    survey.is_uncoverable(course, path)
+  claim graph.is_uncoverable(named, impossible)
+
+  prove every steps: Steps {
+    if graph.allows(steps, impossible) { not contains(steps, named) }
+  } by {
+    walk = graph.numbers(steps)
+    prove graph.is_path(steps)
+    same_paths(graph, walk, steps)
+    prove every index, sequence in course.impossible { not contains(walk, sequence) } by {
+      same_places(graph, walk, steps, sequence, impossible[index])
+      prove not contains(steps, impossible[index])
+    }
+
+    prove course.allows(walk)
+    prove not contains(walk, path)
+    same_places(graph, walk, steps, path, named)
+  }
+}
+
 proof fn lists_what_it_contains(walk: Walk, requirements: [Steps]) {
   require walk.has_exact_covers(requirements)
   claim every cover in walk.covers { cover.requirement < requirements.size }
@@ -67,5 +107,20 @@ proof fn needed_by_steps(plan: Plan, submitted: [Steps]) {
         lists_what_it_contains(plan.already_run[at], plan.requirements)
       }
     }
+  }
+}
+
+proof fn nothing_is_missed(graph: FlowGraph, plan: Plan, options: Options) {
+  require graph.is_exact_list(plan.requirements, options.cover)
+  require graph.rightly_gives_up(plan.uncoverable, plan.requirements, options.impossible)
+  require plan.accounts_for_all(), plan.reports(options.already_run)
+  require every walk in plan.walks { walk.is_truthful(plan.requirements) }
+  require every walk in plan.already_run { walk.is_truthful(plan.requirements) }
+  claim graph.misses_nothing(plan, options)
+
+  prove every path in plan.requirements {
+    graph.is_uncoverable(path, options.impossible)
+      or (any walk in plan.walks { contains(walk.steps, path) })
+      or any steps in options.already_run { contains(steps, path) }
   }
 }
