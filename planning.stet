@@ -129,8 +129,8 @@ fn FlowGraph.draft(self, options: Options) -> Plan {
   requirements = @requirements(options)
   tracker = Tracker.new(course, requirements)
 
-  listed = @listed(requirements, proof_only(options.cover))
-  names: ProofOnly<List<Steps>> = proof_only(listed)
+  // The real names are made last, so that they take no memory while the walks are being built.
+  names: ProofOnly<List<Steps>> = proof_only(@all_names(requirements))
   already_run =
     options.already_run.map(steps => @described(@numbered(steps), requirements, names, tracker))
   uncoverable = @uncoverable(course, requirements, names, tracker, proof_only(options.impossible))
@@ -142,6 +142,8 @@ fn FlowGraph.draft(self, options: Options) -> Plan {
 
   goals = survey.goals(requirements, is_open, tracker)
   walks = tour.walks(course, goals).map(path => @described(path, requirements, names, tracker))
+  listed = @listed(requirements, proof_only(options.cover))
+  proof only_spelling(self, requirements, listed, names)
   Plan { requirements: listed, walks, already_run, uncoverable }
 }
 

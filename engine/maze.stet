@@ -14,17 +14,25 @@ pub fn Tracker.maze(self, course: Course) -> Maze {
 
   begin = @state_count()
   end = begin + 1
-  edges = @allowed_moves(course)
+  var edges = @allowed_moves(course)
+  spec forward = edges
   moves = Graph.from_edges(end + 1, edges) else panic("the maze has more than 2^30 states or moves")
-  back_edges = edges.map(((from, to)) => (to, from))
-  back_moves = Graph.from_edges(end + 1, back_edges) else panic("it's the same size as the maze")
   is_reached = reached(moves, begin, proof_only(edges))
-  can_end = reached(back_moves, end, proof_only(back_edges))
-  prove every at, edge in edges { not can_end[edge.1] or can_end[edge.0] } by {
-    prove back_edges[at] == (edge.1, edge.0)
+
+  turn_round(edit edges)
+  back_moves = Graph.from_edges(end + 1, edges) else panic("it's the same size as the maze")
+  can_end = reached(back_moves, end, proof_only(edges))
+  prove every at, edge in forward { not can_end[edge.1] or can_end[edge.0] } by {
+    prove edges[at] == (edge.1, edge.0)
   }
 
   Maze { moves, begin, end, is_reached, can_end }
+}
+
+fn turn_round(edit edges: [(Int, Int)]) {
+  claim every at, edge in old edges { edges[at] == (edge.1, edge.0) }
+
+  for edit edge in edges { edge = (edge.1, edge.0) }
 }
 
 // Whether the maze has to have this move. Its last two states are `begin` and `end`.

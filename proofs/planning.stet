@@ -2,6 +2,22 @@
 
 part of testwalks
 
+// The names of some paths. A number that isn't a node gets an empty name.
+spec fn FlowGraph.all_names(self, paths: [NodePath]) -> [Steps] {
+  claim if every path in paths { @links.is_path(path) } { @spells_all(paths, result) }
+
+  paths.map(path => path.map(node => @names.keys().get(node) else ""))
+}
+
+proof fn only_spelling(graph: FlowGraph, paths: [NodePath], a: [Steps], b: [Steps]) {
+  require graph.spells_all(paths, a), graph.spells_all(paths, b)
+  claim a == b
+
+  prove every index, path in paths { a[index] == b[index] } by {
+    one_spelling(graph, path, a[index], path, b[index])
+  }
+}
+
 proof fn same_places(graph: FlowGraph, walk: [Int], steps: [Text], path: [Int], sequence: [Text]) {
   require graph.spells(walk, steps), graph.spells(path, sequence)
   claim every at in 0..walk.size + 1 { is_at(walk, path, at) == is_at(steps, sequence, at) }
