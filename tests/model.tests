@@ -40,7 +40,7 @@ pub fn World.add_lone_nodes(edit self, edit rng: random.Rng) {
 }
 
 // Marks a few paths of up to five nodes as impossible.
-fn World.add_impossible(edit self, edit rng: random.Rng) {
+pub fn World.add_impossible(edit self, edit rng: random.Rng) {
   for _ in 0..rng.below(4) {
     var path = copy @nodes[rng.below(@nodes.size)]
     for _ in 0..[0, 1, 1, 2, 2, 2, 3, 3, 4][rng.below(9)] {
@@ -53,7 +53,7 @@ fn World.add_impossible(edit self, edit rng: random.Rng) {
 }
 
 // Wanders from a start a few times, and submits the allowed walks that come of it.
-fn World.add_already_run(edit self, edit rng: random.Rng) {
+pub fn World.add_already_run(edit self, edit rng: random.Rng) {
   for _ in 0..rng.below(5) {
     var walk = copy @starts[rng.below(@starts.size)..][..1]
     for _ in 0..rng.below(8) {

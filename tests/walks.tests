@@ -1,3 +1,4 @@
+import random
 import testwalks { Cover, Options }
 import ./helpers { flow, flow_of, options_of, sequences, walks_of, words_of }
 import ./model
@@ -70,4 +71,22 @@ test "a walk's covers are what a plain search finds in it" (seed: u64) {
 
     expect walk.covers.sorted_by(cover => cover.requirement) == expected
   }
+}
+
+// The proofs say nothing of a call that panics, so this tries the inputs that the others leave out.
+test "lone nodes and repeats in the input still give a plan, and the repeats change nothing" (
+  seed: u64,
+) {
+  var rng = random.new(seed), world = model.random_world(edit rng, 8)
+  world.add_lone_nodes(edit rng)
+  world.add_impossible(edit rng)
+  world.add_already_run(edit rng)
+  plan = flow_of(world).plan(options_of(world))
+  expect walks_of(plan).all(walk => world.is_allowed_walk(walk))
+
+  world.edges += world.edges.reversed()
+  world.starts += copy world.starts
+  world.finishes += copy world.finishes
+  world.impossible += world.impossible.reversed()
+  expect flow_of(world).plan(options_of(world)) == plan
 }
