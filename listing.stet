@@ -78,7 +78,6 @@ fn FlowGraph.requirements(self, options: Options) -> List<NodePath> {
       :prime_paths => primes.prime_paths(@links, options.search_limit)
     }
 
-    prove every path: NodePath { listed.has(path) == path_meets(@links, criterion, path) }
     put_all(edit found, listed)
   }
 

@@ -210,7 +210,6 @@ fn FlowGraph.uncoverable(
 
   var found = List<Uncoverable>()
   for requirement, obstacle in survey.obstacles(course, requirements, tracker) {
-    invariant @rightly_gives_up(found, listed, impossible)
     invariant every blocked in found { blocked.requirement < requirement }
 
     reason = obstacle else continue

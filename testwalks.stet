@@ -103,9 +103,7 @@ fn mentioned_names(edges: [(Text, Text)]) -> Set<Text> {
   claim every name: Text { result.has(name) == mentions(edges, name) }
 
   var names = Set<Text>()
-  for at, (from, to) in edges {
-    invariant every name: Text { names.has(name) == mentions(edges[..at], name) }
-
+  for (from, to) in edges {
     names.add(from)
     names.add(to)
   }

@@ -1,7 +1,6 @@
 // Terms and lemmas about what a walk ends with.
 
 import ./links { NodePath }
-import ./sequences { is_at }
 
 pub spec fn ends_with(walk: [Int], ending: [Int]) -> Bool {
   opaque
@@ -28,26 +27,9 @@ pub spec fn has_beginnings(words: [NodePath]) -> Bool {
   }
 }
 
-pub proof fn ends_at(walk: [Int], last: Int, ending: [Int]) {
-  require 0 <= last < walk.size
-  claim ends_with(walk[..last + 1], ending) == is_at(walk, ending, last + 1 - ending.size)
-}
-
 pub proof fn ending_of_ending(walk: [Int], long: [Int], short: [Int]) {
   require ends_with(walk, long)
   claim ends_with(long, short) == (ends_with(walk, short) and short.size <= long.size)
-}
-
-pub proof fn ending_after_step(walk: [Int], node: Int, ending: [Int]) {
-  require ending.size > 0
-  claim ends_with(walk + [node], ending)
-    == (ending[ending.size - 1] == node and ends_with(walk, ending[..ending.size - 1]))
-}
-
-pub proof fn ending_without_first(walk: [Int], ending: [Int]) {
-  require walk.size > 0
-  claim ends_with(walk, ending) == (ending == walk or ends_with(walk[1..], ending))
-  claim not ends_with(walk[1..], walk)
 }
 
 pub proof fn whole_is_longest(index: Int, among: [NodePath]) {
@@ -58,21 +40,6 @@ pub proof fn whole_is_longest(index: Int, among: [NodePath]) {
 pub proof fn longest_without_first(found: Int?, among: [NodePath], walk: [Int]) {
   require walk.size > 0, not among.has(walk), is_longest(found, among, walk[1..])
   claim is_longest(found, among, walk)
-
-  prove every other in among { ends_with(walk, other) == ends_with(walk[1..], other) } by {
-    ending_without_first(walk, other)
-  }
-}
-
-// A walk ends with the same words as its longest word does.
-pub proof fn same_endings(words: [NodePath], walk: [Int], longest: Int, among: [NodePath]) {
-  require is_longest(longest, words, walk), every other in among { words.has(other) }
-  claim 0 <= longest < words.size
-  claim every other in among { ends_with(words[longest], other) == ends_with(walk, other) }
-
-  prove every other in among { ends_with(words[longest], other) == ends_with(walk, other) } by {
-    ending_of_ending(walk, words[longest], other)
-  }
 }
 
 // A walk's longest word is all that needs to be remembered, to find its longest after another step.
@@ -80,14 +47,4 @@ pub proof fn longest_after_step(words: [NodePath], walk: [Int], state: Int, node
   require has_beginnings(words), is_longest(state, words, walk), 0 <= state < words.size
   require is_longest(next, words, words[state] + [node])
   claim is_longest(next, words, walk + [node])
-
-  prove every word in words {
-    ends_with(walk + [node], word) == ends_with(words[state] + [node], word)
-  } by {
-    front = word[..word.size - 1]
-    ending_after_step(walk, node, word)
-    ending_after_step(words[state], node, word)
-    ending_of_ending(walk, words[state], front)
-    prove if ends_with(walk, front) { front.size <= words[state].size }
-  }
 }

@@ -40,7 +40,6 @@ pub fn Links.new(node_count: Count, edges: [(Int, Int)]) -> Links {
 
   var predecessors = List.filled(node_count, List<u32>())
   for at, (from, to) in edges {
-    invariant predecessors.size == node_count
     invariant every a in 0..node_count {
       every b in 0..node_count { lists_edge(predecessors, b, a) == edges[..at].has((a, b)) }
     }
@@ -79,17 +78,7 @@ fn turned_round(predecessors: [List<u32>]) -> Links {
   node_count = Count(predecessors.size)
   var lists = List.filled(node_count, List<u32>())
   for to, sources in predecessors {
-    invariant lists.size == node_count
-    invariant every list in lists {
-      is_ascending(list) and every node in list { node < to }
-    }
-
-    invariant every a in 0..node_count {
-      every b in 0..to { lists_edge(lists, a, b) == lists_edge(predecessors, b, a) }
-    }
-
     for at, from in sources {
-      invariant lists.size == node_count
       invariant every list in lists {
         is_ascending(list) and every node in list { node <= to }
       }

@@ -61,7 +61,6 @@ pub fn Marks.new(
 
   var longest_match: List<u32?> = List.filled(state_count, none)
   for path, state in path_states {
-    invariant longest_match.size == state_count
     invariant every each, word in subject.words {
       is_whole_match(longest_match[each], subject.paths[..path], word)
     }
@@ -70,16 +69,8 @@ pub fn Marks.new(
   }
 
   var is_banned = List.filled(state_count, false)
-  for state in banned_states {
-    invariant is_banned.size == state_count
-    invariant every each, word in subject.words {
-      not is_banned[each] or subject.impossible.has(word)
-    }
+  for state in banned_states { is_banned[state] = true }
 
-    is_banned[state] = true
-  }
-
-  prove every word in subject.words { ends_with(word, word) }
   Marks { subject, is_banned, longest_match, shorter_match: List.filled(path_states.size, none) }
 }
 
@@ -91,7 +82,6 @@ pub fn Marks.inherit(edit self, level: [Overlap], size: ProofOnly<Int>) {
   spec words = @subject.words
   spec paths = @subject.paths
   for done, overlap in level {
-    invariant identical(@subject, old @subject)
     invariant every state, word in words {
       if word.size < size or lists(level[..done], state) {
         is_longest(widened(@longest_match[state]), paths, word)
@@ -104,11 +94,6 @@ pub fn Marks.inherit(edit self, level: [Overlap], size: ProofOnly<Int>) {
       if path.size < size or any earlier in level[..done] { words[earlier.state] == path } {
         is_longest(widened(@shorter_match[number]), paths, path[1..])
       }
-    }
-
-    prove not lists(level[..done], overlap.state)
-    prove if overlap.fallback is some(fallback) {
-      0 <= fallback < words.size and words[fallback].size < size
     }
 
     @inherit_one(overlap)
@@ -149,24 +134,13 @@ fn Marks.inherit_one(edit self, overlap: Overlap) {
 
   var inherited: u32? = none
   if overlap.fallback is some(fallback) {
-    proof endings.same_endings(@subject.words, word[1..], fallback, paths)
-    prove every sequence in @subject.impossible {
-      if ends_with(@subject.words[fallback], sequence) { ends_with(word, sequence) }
-    } by {
-      endings.ending_of_ending(word[1..], @subject.words[fallback], sequence)
-      endings.ending_without_first(word, sequence)
-    }
-
     if @is_banned[fallback] { @is_banned[overlap.state] = true }
     inherited = @longest_match[fallback]
   }
 
-  prove is_longest(widened(inherited), paths, word[1..])
   if @longest_match[overlap.state] is some(path) {
-    proof endings.whole_is_longest(path, paths)
     @shorter_match[path] = inherited
   } else {
-    proof endings.longest_without_first(widened(inherited), paths, word)
     @longest_match[overlap.state] = inherited
   }
 }
@@ -197,13 +171,6 @@ pub fn Marks.matches(self, state: Int) -> List<Int> {
       and every path in found { 0 <= path < paths.size }
     invariant every each, path in paths {
       ends_with(@subject.words[state], path) == (found.has(each) or ends_with(rest, path))
-    }
-
-    proof endings.same_endings(paths, rest, number, paths)
-    prove every each, path in paths {
-      ends_with(rest, path) == (each == number or ends_with(paths[number][1..], path))
-    } by {
-      endings.ending_without_first(paths[number], path)
     }
 
     spec rest = paths[number][1..]

@@ -103,7 +103,6 @@ fn Tracker.add_moves(self, course: Course, from: Int, edit edges: List<(Int, Int
   } else if not is_banned[from] {
     ways_on = @trie.moves_from(from)
     for choice, next in ways_on {
-      invariant (old edges).is_prefix_of(edges)
       invariant every earlier in 0..choice {
         not @is_open(ways_on[earlier]) or edges.has((from, Int(ways_on[earlier])))
       }
@@ -146,13 +145,10 @@ proof fn stays_open(tracker: Tracker, course: Course, walk: [Int], last: Int) {
   }
 
   follows(tracker.trie, walk[..last + 1])
-  prove walk[..last + 1][..last] == walk[..last]
   prove every sequence in course.impossible {
     not ends_with(tracker.trie.words[state], sequence)
   } by {
     endings.ending_of_ending(walk[..last + 1], tracker.trie.words[state], sequence)
-    endings.ends_at(walk, last, sequence)
-    prove not contains(walk, sequence)
   }
 }
 
@@ -163,12 +159,9 @@ proof fn stays_reached(tracker: Tracker, course: Course, maze: Maze, walk: [Int]
   decreases last
 
   stays_open(tracker, course, walk, last)
-  if last == 0 {
-    prove tracker.may_move(course, tracker.state_count(), tracker.state_at(walk, last))
-  } else {
+  if last > 0 {
     stays_open(tracker, course, walk, last - 1)
     stays_reached(tracker, course, maze, walk, last - 1)
-    prove tracker.may_move(course, tracker.state_at(walk, last - 1), tracker.state_at(walk, last))
   }
 }
 
@@ -179,12 +172,9 @@ proof fn can_still_end(tracker: Tracker, course: Course, maze: Maze, walk: [Int]
   decreases walk.size - last
 
   stays_open(tracker, course, walk, last)
-  if last == walk.size - 1 {
-    prove tracker.may_move(course, tracker.state_at(walk, last), tracker.state_count() + 1)
-  } else {
+  if last < walk.size - 1 {
     stays_open(tracker, course, walk, last + 1)
     can_still_end(tracker, course, maze, walk, last + 1)
-    prove tracker.may_move(course, tracker.state_at(walk, last), tracker.state_at(walk, last + 1))
   }
 }
 
@@ -218,7 +208,5 @@ pub proof fn is_completed_somewhere(
     stays_reached(tracker, course, maze, walk, last)
     can_still_end(tracker, course, maze, walk, last)
     completes_at(tracker, walk, last, tracker.state_at(walk, last))
-    prove maze.is_usable(tracker.state_at(walk, last))
-      and tracker.completes(tracker.state_at(walk, last), number)
   }
 }

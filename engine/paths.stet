@@ -7,15 +7,7 @@ pub fn edges(links: Links) -> List<NodePath> {
   claim result.all_distinct(path => path)
 
   var nodes = List<NodePath>()
-  for node in 0..links.node_count {
-    invariant nodes.size == node and every at, path in nodes { path == [at] }
-
-    nodes.push([node])
-  }
-
-  prove every path: NodePath {
-    if path.size == 1 and links.is_path(path) { nodes[path[0]] == path }
-  }
+  for node in 0..links.node_count { nodes.push([node]) }
 
   one_step_longer(links, nodes, proof_only(1))
 }
@@ -43,12 +35,7 @@ fn one_step_longer(links: Links, paths: [NodePath], size: ProofOnly<Int>) -> Lis
   var found = List<NodePath>()
   for done, path in paths {
     invariant found.all_distinct(each => each)
-    invariant every longer: NodePath {
-      found.has(longer)
-        == (longer.size == size + 1 and links.is_path(longer) and paths[..done].has(longer[..size]))
-    }
 
-    prove paths.has(path) and not paths[..done].has(path)
     prove path.size == size and links.is_path(path)
     ways_on = links.successors(path[path.size - 1])
     for choice, next in ways_on {
@@ -62,7 +49,6 @@ fn one_step_longer(links: Links, paths: [NodePath], size: ProofOnly<Int>) -> Lis
                 and any earlier in 0..choice { ways_on[earlier] == longer[size] })))
       }
 
-      prove links.is_path(path + [Int(next)])
       found.push(path + [Int(next)])
     }
   }

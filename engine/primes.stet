@@ -37,9 +37,7 @@ pub fn prime_paths(links: Links, search_limit: Size?) -> List<NodePath> fails To
 
   terrain = Terrain.new(links)
   var found = List<NodePath>(), trail = Trail.new(links.node_count), tried = 0
-  proof none_at_first(links)
   for first in 0..links.node_count {
-    invariant trail.fits(links) and trail.nodes.is_empty()
     invariant has_primes_before(links, found, [first])
 
     trail.push(first, proof_only(links))
@@ -58,7 +56,6 @@ pub fn prime_paths(links: Links, search_limit: Size?) -> List<NodePath> fails To
     }
   }
 
-  proof all_at_last(links, found)
   found
 }
 
@@ -172,9 +169,6 @@ fn Trail.add_prime(self, terrain: Terrain, edit found: List<NodePath>) {
     proof go_down(terrain.links, before, @nodes, [@nodes + [first]])
   } else if @has_all(terrain.links, last) and @has_all(terrain.back_links, first) {
     found.push(@nodes)
-    proof go_down(terrain.links, before, @nodes, [@nodes])
-  } else {
-    proof go_down(terrain.links, before, @nodes, [])
   }
 }
 

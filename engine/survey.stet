@@ -34,7 +34,6 @@ pub fn obstacles(course: Course, requirements: [NodePath], tracker: Tracker) -> 
   var is_reached = List.filled(requirements.size, false)
   var is_coverable = List.filled(requirements.size, false)
   for state in 0..tracker.state_count() {
-    invariant is_coverable.size == requirements.size
     invariant every number, flag in is_coverable {
       flag or every earlier in 0..state {
         not (maze.is_usable(earlier) and tracker.completes(earlier, number))
@@ -89,7 +88,6 @@ pub fn goals(requirements: [NodePath], is_open: [Bool], tracker: Tracker) -> Lis
   var found = List<NodePath>()
   for number, path in requirements {
     invariant every goal in found { requirements[..number].has(goal) }
-    invariant if requirements.all_distinct(each => each) { found.all_distinct(each => each) }
 
     if is_goal[number] { found.push(path) }
   }
@@ -119,11 +117,6 @@ pub fn covers(walk: [Int], requirements: [NodePath], tracker: Tracker) -> List<C
 
   var found = List<Cover>(), seen = Set<Int>()
   for last, state in tracker.states_along(walk) {
-    invariant are_first_places(found, seen, walk, requirements)
-    invariant every requirement, path in requirements {
-      seen.has(requirement) or every at in 0..last + 1 - path.size { not is_at(walk, path, at) }
-    }
-
     proof completes_at(tracker, walk, last, state)
     completed = tracker.matches(state)
     for done, requirement in completed {

@@ -48,9 +48,8 @@ pub fn Tracker.new(course: Course, paths: [NodePath]) -> Tracker {
   var level = trie.first_level()
   var size = 1
   while not level.is_empty() {
-    invariant is_level(level, trie.words, size) and trie.is_linked_below(size)
-    invariant identical(marks.subject, subject) and marks.are_done_below(size)
-    invariant trie.words == subject.words and identical(trie.links, course.links)
+    // Every word that's shorter than this level's is complete.
+    invariant trie.is_linked_below(size) and marks.are_done_below(size)
 
     marks.inherit(level, proof_only(size))
     level = trie.link(level, proof_only(size))
@@ -108,12 +107,5 @@ pub proof fn completes_at(tracker: Tracker, walk: [Int], last: Int, state: Int) 
   claim 0 <= state < tracker.state_count()
   claim every number, path in tracker.paths() {
     tracker.completes(state, number) == is_at(walk, path, last + 1 - path.size)
-  }
-
-  endings.same_endings(tracker.trie.words, walk[..last + 1], state, tracker.paths())
-  prove every path in tracker.paths() {
-    ends_with(walk[..last + 1], path) == is_at(walk, path, last + 1 - path.size)
-  } by {
-    endings.ends_at(walk, last, path)
   }
 }

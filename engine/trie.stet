@@ -5,7 +5,7 @@
 
 part proofs/trie
 
-import ./endings { ends_with, has_beginnings, is_longest }
+import ./endings { has_beginnings, is_longest }
 import ./links { Links, NodePath }
 
 // The states below the graph's node count are the single nodes, and have their numbers.
@@ -51,14 +51,6 @@ pub fn Trie.new(links: Links) -> Trie {
   var states = List<State>(), moves = List<u32>()
   spec var words: [NodePath] = []
   for node in 0..links.node_count {
-    invariant states.size == node and words.size == node and is_laid_out(links, states, moves.size)
-    invariant every at, state in states { state.node == at and words[at] == [at] }
-    invariant every state in states {
-      every choice, next in links.successors(state.node) {
-        moves[state.first_move + choice] == next
-      }
-    }
-
     states.push(State { node: u32(node), first_move: moves.size })
     moves.extend(links.successors(node))
     spec words = words + [[node]]
@@ -74,11 +66,7 @@ pub fn Trie.add_all(edit self, paths: [NodePath]) -> List<u32> {
   claim are_states_of(result, paths, @words)
 
   var ends = List<u32>()
-  for done, path in paths {
-    invariant @is_all_bare() and @extends(old self) and are_states_of(ends, paths[..done], @words)
-
-    ends.push(u32(@add(path)))
-  }
+  for path in paths { ends.push(u32(@add(path))) }
 
   ends
 }
@@ -99,12 +87,7 @@ fn Trie.add(edit self, path: [Int]) -> Int {
   claim 0 <= result < @words.size and @words[result] == path
 
   var state = path[0]
-  for at in 1..path.size {
-    invariant @is_all_bare() and @extends(old self)
-    invariant 0 <= state < @words.size and @words[state] == path[..at]
-
-    state = @add_step(state, path[at])
-  }
+  for at in 1..path.size { state = @add_step(state, path[at]) }
 
   state
 }
@@ -124,19 +107,13 @@ fn Trie.add_step(edit self, state: Int, node: Int) -> Int {
   @moves.extend(@links.successors(node))
   @moves[move] = u32(added)
   @words = proof_only(@words + [@words[state] + [node]])
-  proof still_words(@links, old @states, old @words, state, @states[added])
   prove every other in 0..added {
     every way, next in @links.successors(@states[other].node) {
       is_bare_move(@words, @words[other], next, @moves[@states[other].first_move + way])
     }
   } by {
     prove (old self).is_bare(other)
-    prove (other == state and way == choice) == (@words[other] + [Int(next)] == @words[added])
     prove (other == state and way == choice) == (@states[other].first_move + way == move)
-  }
-
-  prove every next in @links.successors(node) { not @words.has(@words[added] + [Int(next)]) } by {
-    prove (@words[added] + [Int(next)])[..@words[added].size] == @words[added]
   }
 
   added
@@ -177,9 +154,7 @@ pub spec fn lists(level: [Overlap], state: Int) -> Bool {
 pub fn Trie.first_level(self) -> List<Overlap> {
   claim is_level(result, @words, 1)
 
-  level = List.filled_by(@links.node_count, state => Overlap { state, fallback: none })
-  prove every state in 0..@links.node_count { level[state].state == state }
-  level
+  List.filled_by(@links.node_count, state => Overlap { state, fallback: none })
 }
 
 // Gives each of a level's states the moves that it inherits from its fallback, and returns the next
@@ -207,14 +182,6 @@ pub fn Trie.link(edit self, level: [Overlap], size: ProofOnly<Int>) -> List<Over
 
     prove not lists(level[..done], overlap.state)
     @link_state(overlap, edit next_level)
-  }
-
-  prove every state, word in @words {
-    if word.size == size + 1 { lists(next_level, state) }
-  } by {
-    if @words.find(word[..size]) is some(parent) {
-      prove lists(level, parent) and is_child(word, @words[parent])
-    }
   }
 
   next_level
@@ -253,7 +220,6 @@ fn Trie.link_state(edit self, overlap: Overlap, edit next_level: List<Overlap>) 
   first_move = @states[overlap.state].first_move
   successors = @links.successors(@states[overlap.state].node)
   for choice, node in successors {
-    invariant @has_same_states(old self) and is_part_of_level(next_level, @words, word.size + 1)
     invariant every move, next in @moves {
       first_move <= move < first_move + choice or next == old @moves[move]
     }
@@ -275,20 +241,15 @@ fn Trie.link_state(edit self, overlap: Overlap, edit next_level: List<Overlap>) 
       node
     }
 
-    prove is_longest(Int(inherited), @words, (word + [Int(node)])[1..])
-    prove is_bare_move(@words, word, node, @moves[first_move + choice])
     next = Int(@moves[first_move + choice])
     if next < @links.node_count {
       proof endings.longest_without_first(Int(inherited), @words, word + [Int(node)])
       @moves[first_move + choice] = inherited
     } else {
       proof endings.whole_is_longest(next, @words)
-      prove not lists(next_level, next)
       next_level.push(Overlap { state: next, fallback: Int(inherited) })
     }
   }
-
-  proof children_follow_links(old self, overlap.state)
 }
 
 // The next state by each of the links from a state's node.
@@ -306,18 +267,11 @@ pub fn Trie.states_along(self, walk: [Int]) -> List<Int> {
   claim every last, state in result { is_longest(state, @words, walk[..last + 1]) }
 
   var states: List<Int> = [walk[0]]
-  proof endings.whole_is_longest(walk[0], @words)
-  prove @words[walk[0]] == walk[..1]
   for at in 1..walk.size {
-    invariant states.size == at
-      and every last, state in states { is_longest(state, @words, walk[..last + 1]) }
-
     state = states[at - 1]
     choice = @choice_of(state, walk[at])
     next = Int(@moves[@states[state].first_move + choice])
-    prove @is_linked(state)
     proof endings.longest_after_step(@words, walk[..at], state, walk[at], next)
-    prove walk[..at] + [walk[at]] == walk[..at + 1]
     states.push(next)
   }
 
@@ -353,19 +307,12 @@ pub proof fn follows(trie: Trie, walk: [Int]) {
 
   decreases walk.size
 
-  if walk.size == 1 {
-    prove trie.words[end] == walk
-    endings.whole_is_longest(end, trie.words)
-  } else {
+  if walk.size > 1 {
     front = walk[..walk.size - 1]
     last = walk[walk.size - 1]
     follows(trie, front)
     state = trie.state_after(front)
-    prove trie.is_linked(state) and trie.links.has(trie.states[state].node, last)
     prove is_longest(end, trie.words, trie.words[state] + [last])
-    endings.longest_after_step(trie.words, front, state, last, end)
-    prove front + [last] == walk
-    prove ends_with(walk, trie.words[end])
   }
 }
 

@@ -40,7 +40,6 @@ proof fn same_primes(graph: FlowGraph, path: [Int], steps: [Text]) {
   require graph.spells(path, steps)
   claim primes.is_prime(graph.links, path) == graph.is_prime(steps)
 
-  same_paths(graph, path, steps)
   if primes.is_prime(graph.links, path) {
     prove every longer: Steps {
       if longer.size > steps.size and graph.is_simple_path(longer) { not contains(longer, steps) }
@@ -91,11 +90,9 @@ proof fn not_in_longer(graph: FlowGraph, steps: [Text], path: [Int], longer: [Te
   require longer.size > steps.size, is_at(longer, steps, at)
   claim not primes.is_simple_path(graph.links, path)
 
-  same_paths(graph, path, longer)
   if primes.is_simple_path(graph.links, path) {
     // `is_prime` only speaks of paths that would fit in a list.
     pigeonhole_in_range(path[1..], node => node, 0, graph.links.node_count)
-    prove graph.is_simple_path(longer) and contains(longer, steps)
   }
 }
 
@@ -105,7 +102,6 @@ proof fn same_criteria(graph: FlowGraph, cover: [Criterion], path: [Int], steps:
     path_meets(graph.links, criterion, path) == graph.meets(criterion, steps)
   }
 
-  same_paths(graph, path, steps)
   same_primes(graph, path, steps)
 }
 

@@ -12,21 +12,11 @@ spec fn FlowGraph.all_names(self, paths: [NodePath]) -> [Steps] {
 proof fn only_spelling(graph: FlowGraph, paths: [NodePath], a: [Steps], b: [Steps]) {
   require graph.spells_all(paths, a), graph.spells_all(paths, b)
   claim a == b
-
-  prove every index, path in paths { a[index] == b[index] } by {
-    one_spelling(graph, path, a[index], path, b[index])
-  }
 }
 
 proof fn same_places(graph: FlowGraph, walk: [Int], steps: [Text], path: [Int], sequence: [Text]) {
   require graph.spells(walk, steps), graph.spells(path, sequence)
   claim every at in 0..walk.size + 1 { is_at(walk, path, at) == is_at(steps, sequence, at) }
-
-  prove every at in 0..walk.size - path.size + 1 {
-    is_at(walk, path, at) == is_at(steps, sequence, at)
-  } by {
-    one_spelling(graph, walk[at..at + path.size], steps[at..at + path.size], path, sequence)
-  }
 }
 
 proof fn covers_by_name(
@@ -45,8 +35,6 @@ proof fn covers_by_name(
     every at in 0..walk.size + 1 {
       is_at(walk, requirements[index], at) == is_at(steps, listed[index], at)
     }
-  } by {
-    same_places(graph, walk, steps, requirements[index], listed[index])
   }
 }
 
@@ -81,20 +69,9 @@ proof fn uncoverable_by_name(
     same_paths(graph, walk, steps)
     prove every index, sequence in course.impossible { not contains(walk, sequence) } by {
       same_places(graph, walk, steps, sequence, impossible[index])
-      prove not contains(steps, impossible[index])
     }
 
-    prove course.allows(walk)
-    prove not contains(walk, path)
     same_places(graph, walk, steps, path, named)
-  }
-}
-
-proof fn lists_what_it_contains(walk: Walk, requirements: [Steps]) {
-  require walk.has_exact_covers(requirements)
-  claim every cover in walk.covers { cover.requirement < requirements.size }
-  claim every requirement, path in requirements {
-    walk.lists(requirement) == contains(walk.steps, path)
   }
 }
 
@@ -104,26 +81,6 @@ proof fn needed_by_steps(plan: Plan, submitted: [Steps]) {
   require every walk in plan.already_run { walk.has_exact_covers(plan.requirements) }
   require every index in 0..plan.walks.size { is_needed(index, plan.walks, plan.already_run) }
   claim every index in 0..plan.walks.size { plan.needs_walk(index, submitted) }
-
-  prove every index, kept in plan.walks { plan.needs_walk(index, submitted) } by {
-    lists_what_it_contains(kept, plan.requirements)
-    prove every cover in kept.covers {
-      if not any_lists(plan.already_run, cover.requirement) and every other, walk in plan.walks {
-        other == index or not walk.lists(cover.requirement)
-      } {
-        plan.needs_walk(index, submitted)
-      }
-    } by {
-      path = plan.requirements[cover.requirement]
-      prove every other, walk in plan.walks { contains(walk.steps, path) == (other == index) } by {
-        lists_what_it_contains(walk, plan.requirements)
-      }
-
-      prove every at, steps in submitted { not contains(steps, path) } by {
-        lists_what_it_contains(plan.already_run[at], plan.requirements)
-      }
-    }
-  }
 }
 
 proof fn nothing_is_missed(graph: FlowGraph, plan: Plan, options: Options) {

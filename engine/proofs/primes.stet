@@ -60,33 +60,6 @@ spec fn Trail.is_fresh_from(self, first: Int) -> Bool {
   @nodes.is_empty() or (@nodes[0] == first and @choices_made.last() == 0)
 }
 
-proof fn stem_is_loop_free(links: Links, path: [Int]) {
-  require is_prime(links, path)
-  claim is_loop_free(links, stem(path))
-}
-
-proof fn none_at_first(links: Links) {
-  claim has_primes_before(links, [], [0])
-
-  prove every path: NodePath {
-    if is_prime(links, path) { not is_before(stem(path), [0]) }
-  } by {
-    stem_is_loop_free(links, path)
-  }
-}
-
-proof fn all_at_last(links: Links, found: [NodePath]) {
-  require has_primes_before(links, found, [links.node_count])
-  claim found.all_distinct(path => path)
-  claim every path: NodePath { found.has(path) == is_prime(links, path) }
-
-  prove every path: NodePath {
-    if is_prime(links, path) { is_before(stem(path), [links.node_count]) }
-  } by {
-    stem_is_loop_free(links, path)
-  }
-}
-
 // Says which prime path, if any, has these nodes as its stem.
 proof fn primes_of_stem(links: Links, nodes: [Int]) {
   require is_loop_free(links, nodes)
@@ -102,50 +75,26 @@ proof fn primes_of_stem(links: Links, nodes: [Int]) {
   prove every node in 0..links.node_count {
     is_simple_path(links, nodes + [node])
       == (links.has(last, node) and (node == first or not nodes.has(node)))
-  } by {
-    grows_at_back(links, nodes, node)
   }
 
   prove every node in 0..links.node_count {
     is_simple_path(links, [node] + nodes)
       == (links.has(node, first) and (node == last or not nodes.has(node)))
-  } by {
-    grows_at_front(links, nodes, node)
   }
 
   loop_cannot_grow(nodes + [first])
-}
-
-proof fn grows_at_back(links: Links, nodes: [Int], node: Int) {
-  require is_loop_free(links, nodes), 0 <= node < links.node_count
-  claim is_simple_path(links, nodes + [node])
-    == (links.has(nodes[nodes.size - 1], node) and (node == nodes[0] or not nodes.has(node)))
-
-  prove (nodes + [node])[nodes.size] == node
-  prove every at, each in nodes { (nodes + [node])[at] == each }
 }
 
 proof fn grows_at_front(links: Links, nodes: [Int], node: Int) {
   require is_loop_free(links, nodes), 0 <= node < links.node_count
   claim is_simple_path(links, [node] + nodes)
     == (links.has(node, nodes[0]) and (node == nodes[nodes.size - 1] or not nodes.has(node)))
-
-  prove ([node] + nodes)[0] == node
-  prove every at, each in nodes { ([node] + nodes)[at + 1] == each }
 }
 
 proof fn loop_cannot_grow(path: [Int]) {
   require path.size > 1, path[0] == path[path.size - 1]
   claim every node: Int {
     not is_simple(path + [node]) and not is_simple([node] + path)
-  }
-
-  prove every node: Int { not is_simple(path + [node]) } by {
-    prove (path + [node])[0] == (path + [node])[path.size - 1]
-  }
-
-  prove every node: Int { not is_simple([node] + path) } by {
-    prove ([node] + path)[1] == ([node] + path)[path.size]
   }
 }
 
@@ -162,19 +111,6 @@ proof fn go_down(links: Links, found: [NodePath], nodes: [Int], added: [NodePath
   }
 
   claim has_primes_before(links, found + added, nodes + [0])
-
-  prove every path in added {
-    stem(path) == nodes and not is_before(stem(path), nodes) and not found.has(path)
-  }
-
-  prove every path: NodePath {
-    if is_prime(links, path) {
-      is_before(stem(path), nodes + [0]) == (is_before(stem(path), nodes) or added.has(path))
-    }
-  } by {
-    stem_is_loop_free(links, path)
-    prove (stem(path) == nodes) == added.has(path)
-  }
 }
 
 // Passes over some nodes that the trail's last has no link to.
@@ -182,14 +118,6 @@ proof fn skip_gap(links: Links, found: [NodePath], nodes: [Int], from: Int, to: 
   require has_primes_before(links, found, nodes + [from]), nodes.size > 0, from <= to
   require every node in from..to { not links.has(nodes[nodes.size - 1], node) }
   claim has_primes_before(links, found, nodes + [to])
-
-  prove every path: NodePath {
-    if is_prime(links, path) {
-      is_before(stem(path), nodes + [from]) == is_before(stem(path), nodes + [to])
-    }
-  } by {
-    stem_is_loop_free(links, path)
-  }
 }
 
 // Leaves a node that has no more successors.
@@ -199,16 +127,6 @@ proof fn go_up(links: Links, found: [NodePath], nodes: [Int], untried: Int) {
 
   spec cursor = nodes[..nodes.size - 1] + [nodes[nodes.size - 1] + 1]
   claim has_primes_before(links, found, cursor)
-
-  prove every path: NodePath {
-    if is_prime(links, path) {
-      is_before(stem(path), nodes + [untried]) == is_before(stem(path), cursor)
-    }
-  } by {
-    stem_is_loop_free(links, path)
-    prove is_before(stem(path), nodes + [untried])
-      == (is_before(stem(path), nodes) or nodes.is_prefix_of(stem(path)))
-  }
 }
 
 // Whether going on to `next` would repeat a node, or leave a way in to the first one unused for
@@ -230,7 +148,6 @@ proof fn skip_dead_end(links: Links, regions: [u32], found: [NodePath], nodes: [
       is_before(stem(path), nodes + [next]) == is_before(stem(path), nodes + [next + 1])
     }
   } by {
-    stem_is_loop_free(links, path)
     if path.size > nodes.size
         and nodes.is_prefix_of(path)
         and not nodes.has(next)
@@ -251,10 +168,7 @@ proof fn uses_ways_in_early(links: Links, regions: [u32], path: [Int], depth: In
   claim regions[path[depth]] == regions[path[0]] or path[..depth].has(way_in)
 
   never_climbs_along(links, regions, path)
-  stem_is_loop_free(links, path)
   if regions[path[depth]] != regions[path[0]] {
-    prove every at in depth..path.size { regions[path[at]] < regions[path[0]] }
-    prove stem(path) == path
     grows_at_front(links, path, way_in)
     prove path.has(way_in)
   }

@@ -44,19 +44,6 @@ spec fn is_child(child: [Int], word: [Int]) -> Bool {
   child.size == word.size + 1 and child[..word.size] == word
 }
 
-proof fn still_words(links: Links, states: [State], words: [NodePath], parent: Int, added: State) {
-  require are_words(links, states, words), 0 <= parent < states.size
-
-  spec word = words[parent] + [Int(added.node)]
-
-  require links.has(states[parent].node, added.node), not words.has(word)
-
-  claim are_words(links, states + [added], words + [word])
-
-  prove word[..word.size - 1] == words[parent]
-  prove has_beginnings(words + [word])
-}
-
 // A fallback's move leads to the longest other word that the state's own move would end with.
 proof fn inherits(trie: Trie, overlap: Overlap, choice: Int) {
   require 0 <= overlap.state < trie.states.size
@@ -78,37 +65,6 @@ proof fn inherits(trie: Trie, overlap: Overlap, choice: Int) {
       )
   } else {
     is_longest(node, trie.words, (word + [node])[1..])
-  }
-
-  prove (word + [node])[1..] == word[1..] + [node]
-  if overlap.fallback is some(fallback) {
-    prove ends_with(word[1..], trie.words[fallback])
-    prove trie.states[fallback].node == trie.states[overlap.state].node
-    next = Int(trie.moves[trie.states[fallback].first_move + choice])
-    endings.longest_after_step(trie.words, word[1..], fallback, node, next)
-  } else {
-    prove not ends_with(word[1..], trie.words[trie.states[overlap.state].node])
-    prove word.size == 1
-    prove trie.words[node] == word[1..] + [node]
-    endings.whole_is_longest(node, trie.words)
-  }
-}
-
-proof fn children_follow_links(trie: Trie, state: Int) {
-  require 0 <= state < trie.states.size
-
-  spec word = trie.words[state]
-  spec successors = trie.links.successors(trie.states[state].node)
-  claim every child in trie.words {
-    is_child(child, word)
-      == any choice in 0..successors.size { child == word + [Int(successors[choice])] }
-  }
-
-  prove every child in trie.words {
-    if is_child(child, word) {
-      trie.links.has(trie.states[state].node, child[word.size])
-        and child == word + [child[word.size]]
-    }
   }
 }
 
