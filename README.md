@@ -65,7 +65,7 @@ Can't cover home > cart > paid: it contains an impossible sequence
 
 A walk covers a requirement if it has those nodes in a row. It may go through a start or a finish on its way.
 
-The plan aims for few walks first, so one of them can be very long. It uses the fewest walks possible, unless an impossible sequence contains a whole requirement that's still to be covered and isn't part of another such requirement. Even then, none is spare. The number of steps is kept low, but isn't always the least.
+The plan aims for few walks first, so one of them can be very long. It uses the fewest walks possible, unless an impossible sequence contains a whole requirement that's still to be covered and isn't part of another such requirement. Even then, none is spare. If the graph has no loops, those walks also take the fewest steps, with the same exception. Otherwise the number of steps is kept low, but isn't always the least.
 
 ## Large graphs
 The number of prime paths can be exponential: nine screens that all link to each other have a million, and a few more would fill your memory. For a large map, or one from someone you don't trust, set `search_limit` or leave `:prime_paths` out of `cover`. These times are from bench/main.stet:
@@ -79,16 +79,27 @@ The number of prime paths can be exponential: nine screens that all link to each
 | 9 screens that all link to each other | 1,071,418 | 48,981 | 29 s | 2.4 GB |
 
 ## What's proved, checked and tested
-**Proved:** Every new walk's `covers` has a requirement that isn't in the `covers` of any other walk, new or already run. Dropping the spare walks loses nothing that they listed. That a walk's `covers` leaves nothing out is only tested.
+An *allowed* walk follows your edges from one of your starts to one of your finishes, and has none of your impossible sequences.
 
-**Checked on every call,** by an audit that's proved to test exactly these rules. A plan that broke one would panic, and never be returned.
-- Every new walk follows your edges from one of your starts to one of your finishes, and has none of your impossible sequences.
-- Every requirement in a walk's `covers` is in its steps, at the place that it says.
-- Each of the plan's requirements is either in some walk's `covers` or listed as uncoverable, and never both.
+**Proved,** for every graph, in terms of the names that you gave:
+- `edge_pairs` and `prime_paths` list each such path once, and nothing else. So does a plan's `requirements`, for the criteria in `cover`.
+- A requirement is called uncoverable only if no allowed walk contains it, however long.
+- A walk's `covers` has just the requirements that are in its steps, each once, at the place where it first begins.
+- Every new walk contains a requirement that's in no other new walk, and in none that you submitted. So none can be dropped.
+- A plan's `already_run` is the walks that you submitted, in their order.
+- `plan` fails with `BadOptions` just when an impossible sequence isn't a path in the graph, or a submitted walk isn't allowed. No call fails with `TooManyPaths` unless you set `search_limit`.
+
+**Checked on every call,** by an audit that's proved to test these rules. The code that builds the walks isn't proved, so a plan that broke one would panic, and never be returned.
+- Every new walk is allowed.
+- Each requirement is either in some walk, new or submitted, or listed as uncoverable, and never both. With the proofs above, that means that a plan misses nothing that an allowed walk could cover.
+
+**Where the proofs stop:** They're about calls that return, and don't rule out a panic or a call that never ends. The one about uncoverable requirements relies on the `graph` package's own proved claims, for `from_edges` and `mark_reached`.
 
 **Only tested,** against a slow, plain model on small random graphs:
-- The lists of edges, edge pairs and prime paths are exact.
-- A requirement is called uncoverable only if no allowed walk contains it, and its reason is right.
-- `plan` returns a plan for valid input, with as few walks as is said above.
+- `plan` returns a plan for valid input.
+- The `reason` that a requirement is uncoverable.
+- The order of the lists and the requirements, which NOTES.md gives.
+- There are as few walks as is said above, for each mix of criteria, and without loops, as few steps.
+- On 200 fixed jobs for each mix, the walks take at most 8% more steps in all than the least for that many walks, and no plan takes twice as many.
 
-Which inputs are refused, and how many steps the walks take, are only tested by examples.
+**Only tested by examples:** How many steps the walks take on large graphs, which graphs `FlowGraph.new` refuses, the details in a `BadOptions`, and just when `search_limit` is reached.
