@@ -2,7 +2,7 @@
 
 import random
 import tasks
-import testwalks { FlowGraph, Options, TooManyPaths }
+import testwalks { Criterion, FlowGraph, Options, TooManyPaths }
 
 fn megabytes(count: Int) -> tasks.Limits { tasks.Limits { memory: count << 20 } }
 
@@ -28,4 +28,37 @@ test "a search that meets its limit hasn't filled the memory with long paths" {
 
   site = FlowGraph.new(edges, ["0"], ["999"])
   expect tasks.isolated(megabytes(8), () => site.prime_paths(100_000)) fails TooManyPaths { .. }
+}
+
+// Each page links to an earlier one and back, so there's a loop-free path between any two pages.
+// The map may be a few hubs, a long corridor or a bush, with or without a tangle of other links.
+fn random_site(edit rng: random.Rng, pages: Size) -> FlowGraph {
+  choices = [1, 3, pages][rng.below(3)]
+  has_hubs = rng.below(2) == 0
+  other_links = [0, 2, 8][rng.below(3)]
+  var edges = List<(Text, Text)>()
+  for page in 1..pages {
+    choice = rng.below(min(page, choices))
+    parent = if has_hubs { choice } else { page - 1 - choice }
+    edges.extend([("{parent}", "{page}"), ("{page}", "{parent}")])
+    for _ in 0..other_links { edges.push(("{page}", "{rng.below(pages)}")) }
+  }
+
+  FlowGraph.new(edges, ["0"], ["0"])
+}
+
+test "giving up takes little memory, whatever the map, the criteria and the limit" (seed: u64) {
+  var rng = random.new(seed)
+  site = random_site(edit rng, 400 + rng.below(200))
+  var cover: List<Criterion> = [:prime_paths]
+  for criterion in [Criterion.edges, :edge_pairs] {
+    if rng.below(2) == 0 { cover.insert(rng.below(cover.size + 1), criterion) }
+  }
+
+  search_limit = rng.below(50_000)
+  options = Options { cover, search_limit }
+  expect tasks.isolated(megabytes(2), () => site.plan(options)) fails TooManyPaths { .. }
+  expect tasks.isolated(megabytes(2), () => site.prime_paths(search_limit)) fails TooManyPaths {
+    ..,
+  }
 }
