@@ -68,7 +68,11 @@ A walk covers a requirement if it has those nodes in a row. It may go through a 
 The plan aims for few walks first, so one of them can be very long. It uses the fewest walks possible, unless an impossible sequence contains a whole requirement that's still to be covered and isn't part of another such requirement. Even then, none is spare. If the graph has no loops, those walks also take the fewest steps, with the same exception. Otherwise the number of steps is kept low, but isn't always the least.
 
 ## Large graphs
-The number of prime paths can be exponential: nine screens that all link to each other have a million, and a few more would fill your memory. For a large map, or one from someone you don't trust, set `search_limit` or leave `:prime_paths` out of `cover`. These times are from bench/main.stet:
+The number of prime paths can be exponential: nine screens that all link to each other have a million, and a few more would fill your memory. For a large map, set `search_limit` or leave `:prime_paths` out of `cover`. A call that goes past the limit fails before it has stored any paths.
+
+The limit counts paths, and not their steps, so an answer that's within it can still be large. Nothing limits the edge pairs if you leave out prime paths, and a page with 3,000 links in and 3,000 out has nine million. So for a map from someone you don't trust, also make the call inside `tasks.isolated`, with limits on its memory and time.
+
+These times are from bench/main.stet:
 
 | Graph | Requirements | Walks | Time | Memory |
 |-|-:|-:|-:|-:|
@@ -103,3 +107,5 @@ An *allowed* walk follows your edges from one of your starts to one of your fini
 - On 200 fixed jobs for each mix, the walks take at most 8% more steps in all than the least for that many walks, and no plan takes twice as many.
 
 **Only tested by examples:** How many steps the walks take on large graphs, which graphs `FlowGraph.new` refuses, the details in a `BadOptions`, and just when `search_limit` is reached.
+
+**Memory is only tested,** under a cap, on random maps of several hundred pages.

@@ -50,12 +50,14 @@ pub fn FlowGraph.edge_pairs(self) -> List<Steps> {
 // Returns the loop-free paths and simple loops that aren't part of any longer one. A loop ends with
 // the node that it began at, and is listed once from each of its nodes.
 //
-// Their number can be exponential in the graph's size. To bound the time and memory, pass
-// `search_limit`, which is how many loop-free paths the search may try.
+// Their number can be exponential in the graph's size. To bound it, pass `search_limit`, which is
+// how many loop-free paths the search may try. A call that goes past that fails before it has
+// stored any of them.
 pub fn FlowGraph.prime_paths(self, search_limit: Size? = none) -> List<Steps> fails TooManyPaths {
   claim if succeeds { @is_exact_list(result, [:prime_paths]) } else { search_limit is not none }
 
-  @listed(primes.prime_paths(@links, search_limit), proof_only([:prime_paths]))
+  primes.check_limit(@links, search_limit)
+  @listed(primes.prime_paths(@links), proof_only([:prime_paths]))
 }
 
 // A path that meets several criteria is listed once.
@@ -66,6 +68,9 @@ fn FlowGraph.requirements(self, options: Options) -> List<NodePath> {
     options.search_limit is not none
   }
 
+  // This comes first, since a map with too many prime paths may have too many edge pairs as well.
+  if options.cover.has(:prime_paths) { primes.check_limit(@links, options.search_limit) }
+
   var found = Set<NodePath>()
   for done, criterion in options.cover {
     invariant every path: NodePath {
@@ -75,7 +80,7 @@ fn FlowGraph.requirements(self, options: Options) -> List<NodePath> {
     listed = match criterion {
       :edges => paths.edges(@links)
       :edge_pairs => paths.edge_pairs(@links)
-      :prime_paths => primes.prime_paths(@links, options.search_limit)
+      :prime_paths => primes.prime_paths(@links)
     }
 
     put_all(edit found, listed)

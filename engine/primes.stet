@@ -26,17 +26,34 @@ TooManyPaths is Shown {
   }
 }
 
+// Fails if `prime_paths` would try more paths than the limit. This makes the same search but keeps
+// nothing, since even a few prime paths of a large graph can be long enough to fill the memory.
+pub fn check_limit(links: Links, search_limit: Size?) fails TooManyPaths {
+  claim if fails { search_limit is not none }
+
+  limit = search_limit else return
+  terrain = Terrain.new(links)
+  var trail = Trail.new(links.node_count), tried = 0
+  for first in 0..links.node_count {
+    trail.push(first, proof_only(links))
+    while not trail.nodes.is_empty() {
+      invariant trail.fits(links) and trail.is_fresh_from(first)
+
+      if tried == limit { fail TooManyPaths { search_limit: limit } }
+      tried += 1
+      trail.advance(terrain)
+    }
+  }
+}
+
 // Tries the loop-free paths from each node, depth first, and keeps those that can't grow at either
 // end. The stack is a list, so a path can be of any length.
-pub fn prime_paths(links: Links, search_limit: Size?) -> List<NodePath> fails TooManyPaths {
-  claim if fails { search_limit is not none }
-  claim if succeeds {
-    result.all_distinct(path => path)
-      and every path: NodePath { result.has(path) == is_prime(links, path) }
-  }
+pub fn prime_paths(links: Links) -> List<NodePath> {
+  claim result.all_distinct(path => path)
+  claim every path: NodePath { result.has(path) == is_prime(links, path) }
 
   terrain = Terrain.new(links)
-  var found = List<NodePath>(), trail = Trail.new(links.node_count), tried = 0
+  var found = List<NodePath>(), trail = Trail.new(links.node_count)
   for first in 0..links.node_count {
     invariant has_primes_before(links, found, [first])
 
@@ -49,10 +66,8 @@ pub fn prime_paths(links: Links, search_limit: Size?) -> List<NodePath> fails To
         if trail.nodes.is_empty() { [first + 1] } else { trail.nodes },
       )
 
-      tried += 1
-      if search_limit is some(limit) and tried > limit { fail TooManyPaths { search_limit: limit } }
       trail.add_prime(terrain, edit found)
-      trail.advance(terrain, proof_only(found))
+      trail.advance(terrain)
     }
   }
 
@@ -174,13 +189,13 @@ fn Trail.add_prime(self, terrain: Terrain, edit found: List<NodePath>) {
 
 // Goes on to the next path that could lead to a prime one, or to an empty trail if its first node
 // has no more.
-fn Trail.advance(edit self, terrain: Terrain, found: ProofOnly<List<NodePath>>) {
+fn Trail.advance(edit self, terrain: Terrain) {
   proved require @fits(terrain.links) and not @nodes.is_empty() and @is_fresh_from(@nodes[0])
-  proved require has_primes_before(terrain.links, found, @nodes + [0])
+  spec since = old @nodes + [0]
   claim @fits(terrain.links) and @is_fresh_from((old @nodes)[0])
-  claim has_primes_before(
+  claim skips_no_prime(
     terrain.links,
-    found,
+    since,
     if @nodes.is_empty() { [(old @nodes)[0] + 1] } else { @nodes },
   )
 
@@ -188,20 +203,20 @@ fn Trail.advance(edit self, terrain: Terrain, found: ProofOnly<List<NodePath>>) 
   first = @nodes[0]
   while not @nodes.is_empty() {
     invariant @fits(links) and (@nodes.is_empty() or @nodes[0] == first)
-    invariant has_primes_before(
+    invariant skips_no_prime(
       links,
-      found,
+      since,
       @nodes + [(if @nodes.is_empty() { first } else { @last_choice(links, @nodes.size - 1) }) + 1],
     )
 
     spec untried = @last_choice(links, @nodes.size - 1) + 1
     next = @next_choice(links) else {
-      proof go_up(links, found, @nodes, untried)
+      proof go_up(links, since, @nodes, untried)
       @pop(proof_only(links))
       continue
     }
 
-    proof skip_gap(links, found, @nodes, untried, next)
+    proof skip_gap(links, since, @nodes, untried, next)
 
     // A path that leaves the first node's region can't come back for that node's predecessors. If
     // it has missed one, it could always grow at the front, and so leads to nothing prime.
@@ -212,6 +227,6 @@ fn Trail.advance(edit self, terrain: Terrain, found: ProofOnly<List<NodePath>>) 
       return
     }
 
-    proof skip_dead_end(links, terrain.regions, found, @nodes, next)
+    proof skip_dead_end(links, terrain.regions, since, @nodes, next)
   }
 }

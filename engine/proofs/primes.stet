@@ -32,6 +32,16 @@ spec fn has_primes_before(links: Links, found: [NodePath], cursor: [Int]) -> Boo
   }
 }
 
+// Whether no prime path's stem lies between the two cursors.
+spec fn skips_no_prime(links: Links, since: [Int], cursor: [Int]) -> Bool {
+  opaque
+  every path: NodePath {
+    if is_prime(links, path) {
+      is_before(stem(path), since) == is_before(stem(path), cursor)
+    }
+  }
+}
+
 // The successor that was tried most recently from the node at some depth, or -1.
 spec fn Trail.last_choice(self, links: Links, depth: Int) -> Int {
   node = @nodes.get(depth) else return -1
@@ -114,19 +124,19 @@ proof fn go_down(links: Links, found: [NodePath], nodes: [Int], added: [NodePath
 }
 
 // Passes over some nodes that the trail's last has no link to.
-proof fn skip_gap(links: Links, found: [NodePath], nodes: [Int], from: Int, to: Int) {
-  require has_primes_before(links, found, nodes + [from]), nodes.size > 0, from <= to
+proof fn skip_gap(links: Links, since: [Int], nodes: [Int], from: Int, to: Int) {
+  require skips_no_prime(links, since, nodes + [from]), nodes.size > 0, from <= to
   require every node in from..to { not links.has(nodes[nodes.size - 1], node) }
-  claim has_primes_before(links, found, nodes + [to])
+  claim skips_no_prime(links, since, nodes + [to])
 }
 
 // Leaves a node that has no more successors.
-proof fn go_up(links: Links, found: [NodePath], nodes: [Int], untried: Int) {
-  require has_primes_before(links, found, nodes + [untried]), nodes.size > 0
+proof fn go_up(links: Links, since: [Int], nodes: [Int], untried: Int) {
+  require skips_no_prime(links, since, nodes + [untried]), nodes.size > 0
   require every node in untried..links.node_count { not links.has(nodes[nodes.size - 1], node) }
 
   spec cursor = nodes[..nodes.size - 1] + [nodes[nodes.size - 1] + 1]
-  claim has_primes_before(links, found, cursor)
+  claim skips_no_prime(links, since, cursor)
 }
 
 // Whether going on to `next` would repeat a node, or leave a way in to the first one unused for
@@ -138,10 +148,10 @@ spec fn is_dead_end(links: Links, regions: [u32], nodes: [Int], next: Int) -> Bo
     })
 }
 
-proof fn skip_dead_end(links: Links, regions: [u32], found: [NodePath], nodes: [Int], next: Int) {
-  require has_primes_before(links, found, nodes + [next]), nodes.size > 0
+proof fn skip_dead_end(links: Links, regions: [u32], since: [Int], nodes: [Int], next: Int) {
+  require skips_no_prime(links, since, nodes + [next]), nodes.size > 0
   require runs_downhill(links, regions), is_dead_end(links, regions, nodes, next)
-  claim has_primes_before(links, found, nodes + [next + 1])
+  claim skips_no_prime(links, since, nodes + [next + 1])
 
   prove every path: NodePath {
     if is_prime(links, path) {
