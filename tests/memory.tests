@@ -62,3 +62,9 @@ test "giving up takes little memory, whatever the map, the criteria and the limi
     ..,
   }
 }
+
+test "the edges of a hub are covered in little memory" {
+  site = hub(2_000)
+  plan = tasks.isolated(megabytes(16), () => site.plan(Options { cover: [:edges] }))
+  expect plan.walks.map(walk => walk.steps.size) == [4_001]
+}
