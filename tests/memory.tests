@@ -2,7 +2,7 @@
 
 import random
 import tasks
-import testwalks { Criterion, FlowGraph, Options, TooManyPaths }
+import testwalks { Criterion, FlowGraph, Options, Steps, TooManyPaths }
 
 fn megabytes(count: Int) -> tasks.Limits { tasks.Limits { memory: count << 20 } }
 
@@ -67,4 +67,46 @@ test "the edges of a hub are covered in little memory" {
   site = hub(2_000)
   plan = tasks.isolated(megabytes(16), () => site.plan(Options { cover: [:edges] }))
   expect plan.walks.map(walk => walk.steps.size) == [4_001]
+}
+
+data Job { edges: List<(Text, Text)>, options: Options }
+
+// Each page is reached from one of a few lists, and leads to one of their carts. That gives a list
+// many links out and a cart many in, but few edge pairs. Where a list is its own cart, those would
+// be many, so only edges are asked for. The impossible sequences each go from a page to another.
+fn random_shop(edit rng: random.Rng, pages: Size) -> Job {
+  list_count = 1 + rng.below(3)
+  has_carts = rng.below(2) == 0
+  var edges = List<(Text, Text)>(), ways_in = List<Steps>(), ways_out = List<Steps>()
+  for page in 0..pages {
+    from = page % list_count
+    to = rng.below(list_count)
+    ways_in.push(["list {from}", "{page}"])
+    ways_out.push(
+      if has_carts { ["{page}", "cart {to}", "list {to}"] } else { ["{page}", "list {to}"] }
+    )
+    for way in [ways_in[page], ways_out[page]] {
+      for at in 1..way.size { edges.push((way[at - 1], way[at])) }
+    }
+  }
+
+  var impossible = List<Steps>()
+  for _ in 0..[0, 1, pages][rng.below(3)] {
+    way_out = ways_out[rng.below(pages)]
+    ways_on = ways_in.filter(way => way[0] == way_out[way_out.size - 1])
+    impossible.push(way_out + [ways_on[rng.below(ways_on.size)][1]])
+  }
+
+  cover: List<Criterion> = if has_carts { [:edges, :edge_pairs] } else { [:edges] }
+  Job { edges, options: Options { cover, impossible } }
+}
+
+test "a plan's memory follows the size of its input and its answer, whatever the hubs" (seed: u64) {
+  var rng = random.new(seed)
+  job = random_shop(edit rng, 600 + rng.below(200))
+  shop = FlowGraph.new(job.edges, ["list 0"], ["list 0"])
+  plan = shop.plan(job.options)
+  paths = job.options.impossible + plan.requirements + plan.walks.map(walk => walk.steps)
+  memory = 500 * (job.edges.size + paths.sum(path => path.size))
+  expect tasks.isolated(tasks.Limits { memory }, () => shop.plan(job.options)) == plan
 }
