@@ -101,7 +101,7 @@ fn Tracker.add_moves(self, course: Course, from: Int, edit edges: List<(Int, Int
       if not is_banned[start] { edges.push((from, start)) }
     }
   } else if not is_banned[from] {
-    ways_on = @trie.moves_from(from)
+    ways_on = @trie.listed_moves(from)
     for choice, next in ways_on {
       invariant every earlier in 0..choice {
         not @is_open(ways_on[earlier]) or edges.has((from, Int(ways_on[earlier])))

@@ -25,7 +25,7 @@ pub spec fn Course.allows(self, walk: [Int]) -> Bool {
 }
 
 pub type Tracker { trie: Trie, marks: Marks }
-  claim every state in 0..@trie.states.size { @trie.is_linked(state) }
+  claim every state in 0..@trie.nodes.size { @trie.is_linked(state) }
   claim @marks.are_done() and @marks.subject.words == @trie.words
 
 // Whether this tracks just these paths on this course.
@@ -44,7 +44,7 @@ pub fn Tracker.new(course: Course, paths: [NodePath]) -> Tracker {
   path_states = trie.add_all(paths)
   banned_states = trie.add_all(course.impossible)
   spec subject = Subject { words: trie.words, paths, impossible: course.impossible }
-  var marks = Marks.new(trie.states.size, path_states, banned_states, proof_only(subject))
+  var marks = Marks.new(trie.nodes.size, path_states, banned_states, proof_only(subject))
   var level = trie.first_level()
   var size = 1
   while not level.is_empty() {
@@ -60,9 +60,9 @@ pub fn Tracker.new(course: Course, paths: [NodePath]) -> Tracker {
   Tracker { trie, marks }
 }
 
-pub fn Tracker.state_count(self) -> Size { @trie.states.size }
+pub fn Tracker.state_count(self) -> Size { @trie.nodes.size }
 
-pub fn Tracker.node_of(self, state: Int) -> Int { @trie.states[state].node }
+pub fn Tracker.node_of(self, state: Int) -> Int { @trie.nodes[state] }
 
 // Whether this is the state that the walk leads to.
 pub spec fn Tracker.is_after(self, state: Int, walk: [Int]) -> Bool {

@@ -7,62 +7,65 @@ part proofs/trie
 
 import ./endings { has_beginnings, is_longest }
 import ./links { Links, NodePath }
+import ./rows { Change, Halves, Row, are_in_order, has_halves_in, is_changed, items_of }
 
 // The states below the graph's node count are the single nodes, and have their numbers.
+//
+// A state's *moves* are the next state by each of its node's links. They're those of its fallback,
+// except where it has a child, which is a word that's one node longer than its own.
 pub type Trie {
   pub readonly links: Links,
-  pub readonly states: List<State>,
+  pub readonly nodes: List<u32>,  // The last node of each state's word.
   pub readonly words: ProofOnly<List<NodePath>>,
-  moves: List<u32>,  // For each state, the next state by each of its node's links.
+  children: List<List<Change>>,   // For each state, the moves that lead to its children.
+  pub readonly moves: List<Row>,  // For each state, its moves once it's linked.
+  pub readonly halves: Halves,
 }
-  claim is_laid_out(@links, @states, @moves.size)
-  claim are_words(@links, @states, @words)
-
-pub data State { node: u32, first_move: Int }
-
-// Whether the state's moves only lead to the words that are one node longer than its own. Where
-// there's no such word, a move leads to the single node.
-pub spec fn Trie.is_bare(self, state: Int) -> Bool {
-  0 <= state < @states.size and every choice, node in @links.successors(@states[state].node) {
-    is_bare_move(@words, @words[state], node, @moves[@states[state].first_move + choice])
+  claim are_words(@links, @nodes, @words)
+  claim @children.size == @nodes.size and @moves.size == @nodes.size
+  claim every state, listed in @children {
+    are_children(listed, @words, @words[state], @links.successors(@nodes[state]))
   }
+
+pub spec fn Trie.moves_from(self, state: Int) -> [u32] {
+  row = @moves.get(state) else return []
+  items_of(row, @halves.items)
 }
 
 // Whether each of the state's moves leads to the longest word that the walk then ends with.
 pub spec fn Trie.is_linked(self, state: Int) -> Bool {
-  0 <= state < @states.size and every choice, node in @links.successors(@states[state].node) {
-    is_longest(Int(@moves[@states[state].first_move + choice]), @words, @words[state] + [Int(node)])
-  }
-}
-
-pub spec fn Trie.is_all_bare(self) -> Bool {
-  every state in 0..@states.size { @is_bare(state) }
+  0 <= state < @nodes.size
+    and has_halves_in(@moves[state], @halves.items)
+    and are_moves(@moves_from(state), @words, @words[state], @links.successors(@nodes[state]))
 }
 
 pub spec fn Trie.is_linked_below(self, size: Int) -> Bool {
-  every state, word in @words {
-    if word.size < size { @is_linked(state) } else { @is_bare(state) }
-  }
+  every state, word in @words { word.size >= size or @is_linked(state) }
 }
 
 pub fn Trie.new(links: Links) -> Trie {
-  claim identical(result.links, links) and result.is_all_bare()
+  claim identical(result.links, links)
 
-  var states = List<State>(), moves = List<u32>()
+  var nodes = List<u32>()
   spec var words: [NodePath] = []
   for node in 0..links.node_count {
-    states.push(State { node: u32(node), first_move: moves.size })
-    moves.extend(links.successors(node))
+    nodes.push(u32(node))
     spec words = words + [[node]]
   }
 
-  Trie { links, states, words: proof_only(words), moves }
+  Trie {
+    links,
+    nodes,
+    words: proof_only(words),
+    children: List.filled(links.node_count, List<Change>()),
+    moves: List.filled(links.node_count, Row.whole([])),
+    halves: Halves.new(),
+  }
 }
 
 // Returns the state for each whole path. The paths have to follow the links.
 pub fn Trie.add_all(edit self, paths: [NodePath]) -> List<u32> {
-  proved require @is_all_bare()
-  claim @is_all_bare() and @extends(old self)
+  claim @extends(old self)
   claim are_states_of(result, paths, @words)
 
   var ends = List<u32>()
@@ -82,8 +85,7 @@ pub spec fn Trie.extends(self, earlier: Trie) -> Bool {
 
 fn Trie.add(edit self, path: [Int]) -> Int {
   require 0 <= path[0] < @links.node_count
-  proved require @is_all_bare()
-  claim @is_all_bare() and @extends(old self)
+  claim @extends(old self)
   claim 0 <= result < @words.size and @words[result] == path
 
   var state = path[0]
@@ -93,38 +95,29 @@ fn Trie.add(edit self, path: [Int]) -> Int {
 }
 
 fn Trie.add_step(edit self, state: Int, node: Int) -> Int {
-  proved require @is_all_bare() and 0 <= state < @states.size
-  claim @is_all_bare() and @extends(old self)
+  proved require 0 <= state < @nodes.size
+  claim @extends(old self)
   claim 0 <= result < @words.size and @words[result] == @words[state] + [node]
 
   choice = @choice_of(state, node)
-  move = @states[state].first_move + choice
-  prove is_bare_move(@words, @words[state], node, @moves[move])
-  if @moves[move] >= @links.node_count { return @moves[move] }
+  place = @children[state].partition_point(child => child.at < choice)
+  if @children[state].get(place) is some(child) and child.at == choice { return child.item }
 
-  added = @states.size
-  @states.push(State { node: u32(node), first_move: @moves.size })
-  @moves.extend(@links.successors(node))
-  @moves[move] = u32(added)
+  added = @nodes.size
+  @nodes.push(u32(node))
+  @moves.push(:whole([]))
+  @children.push([])
+  @children[state].insert(place, Change { at: u32(choice), item: u32(added) })
   @words = proof_only(@words + [@words[state] + [node]])
-  prove every other in 0..added {
-    every way, next in @links.successors(@states[other].node) {
-      is_bare_move(@words, @words[other], next, @moves[@states[other].first_move + way])
-    }
-  } by {
-    prove (old self).is_bare(other)
-    prove (other == state and way == choice) == (@states[other].first_move + way == move)
-  }
-
   added
 }
 
 // Returns which of the state's moves goes to a node.
 fn Trie.choice_of(self, state: Int, node: Int) -> Int {
-  claim 0 <= state < @states.size and 0 <= node < @links.node_count
-  claim @links.successors(@states[state].node).get(result) == u32(node)
+  claim 0 <= state < @nodes.size and 0 <= node < @links.node_count
+  claim @links.successors(@nodes[state]).get(result) == u32(node)
 
-  successors = @links.successors(@states[state].node)
+  successors = @links.successors(@nodes[state])
   choice = successors.partition_point(successor => successor < node)
   if successors.get(choice) != u32(node) { panic("a path has to follow the links") }
   choice
@@ -168,11 +161,7 @@ pub fn Trie.link(edit self, level: [Overlap], size: ProofOnly<Int>) -> List<Over
   for done, overlap in level {
     invariant @has_same_states(old self) and is_part_of_level(next_level, @words, size + 1)
     invariant every state, word in @words {
-      if word.size < size or lists(level[..done], state) {
-        @is_linked(state)
-      } else {
-        @is_bare(state)
-      }
+      if word.size < size or lists(level[..done], state) { @is_linked(state) }
     }
 
     invariant every state, word in @words {
@@ -189,14 +178,13 @@ pub fn Trie.link(edit self, level: [Overlap], size: ProofOnly<Int>) -> List<Over
 
 pub spec fn Trie.has_same_states(self, other: Trie) -> Bool {
   identical(@links, other.links)
-    and identical(@states, other.states)
+    and identical(@nodes, other.nodes)
     and identical(@words, other.words)
-    and @moves.size == other.moves.size
 }
 
 // A fallback has the same node as its state, so its moves are in the same order.
 fn Trie.link_state(edit self, overlap: Overlap, edit next_level: List<Overlap>) {
-  proved require @is_bare(overlap.state)
+  proved require 0 <= overlap.state < @nodes.size
   spec word = old @words[overlap.state]
   proved require is_longest(overlap.fallback, @words, @words[overlap.state][1..])
   proved require if overlap.fallback is some(fallback) { @is_linked(fallback) }
@@ -206,10 +194,8 @@ fn Trie.link_state(edit self, overlap: Overlap, edit next_level: List<Overlap>) 
   }
 
   claim @has_same_states(old self) and @is_linked(overlap.state)
-  claim every other in 0..@states.size {
-    other == overlap.state
-      or (@is_linked(other) == (old self).is_linked(other)
-        and @is_bare(other) == (old self).is_bare(other))
+  claim every other in 0..@nodes.size {
+    if (old self).is_linked(other) { @is_linked(other) }
   }
 
   claim is_part_of_level(next_level, @words, word.size + 1)
@@ -217,52 +203,54 @@ fn Trie.link_state(edit self, overlap: Overlap, edit next_level: List<Overlap>) 
     lists(next_level, state) == (lists(old next_level, state) or is_child(child, word))
   }
 
-  first_move = @states[overlap.state].first_move
-  successors = @links.successors(@states[overlap.state].node)
-  for choice, node in successors {
-    invariant every move, next in @moves {
-      first_move <= move < first_move + choice or next == old @moves[move]
-    }
+  inherited = if overlap.fallback is some(fallback) {
+    copy @moves[fallback]
+  } else {
+    @halves.row_of(@links.successors(@nodes[overlap.state]))
+  }
 
-    invariant every earlier in 0..choice {
-      is_longest(Int(@moves[first_move + earlier]), @words, word + [Int(successors[earlier])])
-    }
+  spec successors = @links.successors(@nodes[overlap.state])
+  spec before = items_of(inherited, @halves.items)
+  prove every choice, node in successors {
+    is_longest(Int(before[choice]), @words, (word + [Int(node)])[1..])
+  } by {
+    inherits(old self, overlap, choice)
+  }
 
-    invariant every state, child in @words {
+  for done, child in @children[overlap.state] {
+    invariant is_part_of_level(next_level, @words, word.size + 1)
+    invariant every state in 0..@nodes.size {
       lists(next_level, state)
         == (lists(old next_level, state)
-          or any earlier in 0..choice { child == word + [Int(successors[earlier])] })
+          or any earlier in 0..done { @children[overlap.state][earlier].item == state })
     }
 
-    proof inherits(old self, overlap, choice)
-    inherited = if overlap.fallback is some(fallback) {
-      @moves[@states[fallback].first_move + choice]
-    } else {
-      node
-    }
-
-    next = Int(@moves[first_move + choice])
-    if next < @links.node_count {
-      proof endings.longest_without_first(Int(inherited), @words, word + [Int(node)])
-      @moves[first_move + choice] = inherited
-    } else {
-      proof endings.whole_is_longest(next, @words)
-      next_level.push(Overlap { state: next, fallback: Int(inherited) })
-    }
+    next_level.push(Overlap { state: child.item, fallback: Int(@halves.get(inherited, child.at)) })
   }
+
+  @moves[overlap.state] = @halves.changed(inherited, @children[overlap.state])
+  proof are_moves_once_changed(
+    @moves_from(overlap.state),
+    before,
+    @children[overlap.state],
+    @words,
+    word,
+    successors,
+  )
 }
 
 // The next state by each of the links from a state's node.
-pub fn Trie.moves_from(self, state: Int) -> [u32] {
-  require 0 <= state < @states.size
+pub fn Trie.listed_moves(self, state: Int) -> List<u32> {
+  proved require @is_linked(state)
 
-  @moves[@states[state].first_move..][..@links.successors(@states[state].node).size]
+  size = @links.successors(@nodes[state]).size
+  List.filled_by(size, choice => @halves.get(@moves[state], choice))
 }
 
 // Returns the state after each of a walk's nodes.
 pub fn Trie.states_along(self, walk: [Int]) -> List<Int> {
   require 0 <= walk[0] < @links.node_count
-  proved require every state in 0..@states.size { @is_linked(state) }
+  proved require every state in 0..@nodes.size { @is_linked(state) }
   claim result.size == walk.size
   claim every last, state in result { is_longest(state, @words, walk[..last + 1]) }
 
@@ -270,7 +258,7 @@ pub fn Trie.states_along(self, walk: [Int]) -> List<Int> {
   for at in 1..walk.size {
     state = states[at - 1]
     choice = @choice_of(state, walk[at])
-    next = Int(@moves[@states[state].first_move + choice])
+    next = Int(@halves.get(@moves[state], choice))
     proof endings.longest_after_step(@words, walk[..at], state, walk[at], next)
     states.push(next)
   }
@@ -279,7 +267,7 @@ pub fn Trie.states_along(self, walk: [Int]) -> List<Int> {
 }
 
 pub spec fn Trie.leads(self, from: Int, to: Int) -> Bool {
-  0 <= from < @states.size and any next in @moves_from(from) { next == to }
+  0 <= from < @nodes.size and any next in @moves_from(from) { next == to }
 }
 
 // The state that a walk leads to, if it follows the links.
@@ -287,17 +275,18 @@ pub spec fn Trie.state_after(self, walk: [Int]) -> Int {
   last = walk.last() else return -1
   if walk.size == 1 { return last }
   state = @state_after(walk[..walk.size - 1])
-  if not (0 <= state < @states.size) { return -1 }
-  choice = @links.successors(@states[state].node).find_where(node => node == last) else return -1
-  Int(@moves[@states[state].first_move + choice])
+  if not (0 <= state < @nodes.size) { return -1 }
+  choice = @links.successors(@nodes[state]).find_where(node => node == last) else return -1
+  next = @moves_from(state).get(choice) else return -1
+  Int(next)
 }
 
 // Any walk along the links makes the trie's moves, and is in the state of its longest word.
 pub proof fn follows(trie: Trie, walk: [Int]) {
-  require trie.links.is_path(walk), every state in 0..trie.states.size { trie.is_linked(state) }
+  require trie.links.is_path(walk), every state in 0..trie.nodes.size { trie.is_linked(state) }
 
   spec end = trie.state_after(walk)
-  claim 0 <= end < trie.states.size and trie.states[end].node == walk[walk.size - 1]
+  claim 0 <= end < trie.nodes.size and trie.nodes[end] == walk[walk.size - 1]
   claim is_longest(end, trie.words, walk)
   claim if walk.size == 1 {
     end == walk[0]

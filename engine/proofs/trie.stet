@@ -2,28 +2,14 @@
 
 part of trie
 
-// Whether each state has a place for each of its moves, which no other state shares.
-spec fn is_laid_out(links: Links, states: [State], move_count: Int) -> Bool {
-  (every state in states {
-    state.node < links.node_count
-      and 0 <= state.first_move <= move_count - links.successors(state.node).size
-  })
-    and every later in 0..states.size {
-      every earlier in 0..later {
-        states[earlier].first_move + links.successors(states[earlier].node).size
-          <= states[later].first_move
-      }
-    }
-}
-
 // Whether each state has a word of its own, which ends with its node and follows the links.
-spec fn are_words(links: Links, states: [State], words: [NodePath]) -> Bool {
-  links.node_count <= states.size
-    and words.size == states.size
+spec fn are_words(links: Links, nodes: [u32], words: [NodePath]) -> Bool {
+  links.node_count <= nodes.size
+    and words.size == nodes.size
     and has_beginnings(words)
     and words.all_distinct(word => word)
     and every state, word in words {
-      word[word.size - 1] == states[state].node
+      word[word.size - 1] == nodes[state]
         and if state < links.node_count {
           word.size == 1 and word[0] == state
         } else {
@@ -32,11 +18,28 @@ spec fn are_words(links: Links, states: [State], words: [NodePath]) -> Bool {
     }
 }
 
-spec fn is_bare_move(words: [NodePath], word: [Int], node: Int, next: Int) -> Bool {
-  if words.has(word + [node]) {
-    0 <= next < words.size and words[next] == word + [node]
-  } else {
-    next == node
+// Whether these are just the moves from a word to its children, in order.
+spec fn are_children(
+  children: [Change],
+  words: [NodePath],
+  word: [Int],
+  successors: [u32],
+) -> Bool {
+  are_in_order(children)
+    and (every child in children {
+      child.at < successors.size
+        and child.item < words.size
+        and words[child.item] == word + [Int(successors[child.at])]
+    })
+    and every choice, node in successors {
+      not words.has(word + [Int(node)]) or any child in children { child.at == choice }
+    }
+}
+
+// Whether each move leads to the longest word that a walk ends with, after one of the successors.
+spec fn are_moves(moves: [u32], words: [NodePath], walk: [Int], successors: [u32]) -> Bool {
+  moves.size == successors.size and every choice, node in successors {
+    is_longest(Int(moves[choice]), words, walk + [Int(node)])
   }
 }
 
@@ -46,10 +49,10 @@ spec fn is_child(child: [Int], word: [Int]) -> Bool {
 
 // A fallback's move leads to the longest other word that the state's own move would end with.
 proof fn inherits(trie: Trie, overlap: Overlap, choice: Int) {
-  require 0 <= overlap.state < trie.states.size
+  require 0 <= overlap.state < trie.nodes.size
 
   spec word = trie.words[overlap.state]
-  spec successors = trie.links.successors(trie.states[overlap.state].node)
+  spec successors = trie.links.successors(trie.nodes[overlap.state])
 
   require 0 <= choice < successors.size, is_longest(overlap.fallback, trie.words, word[1..])
   require if overlap.fallback is some(fallback) { trie.is_linked(fallback) }
@@ -57,14 +60,36 @@ proof fn inherits(trie: Trie, overlap: Overlap, choice: Int) {
   spec node = Int(successors[choice])
   claim if overlap.fallback is some(fallback) {
     fallback != overlap.state
-      and trie.states[fallback].node == trie.states[overlap.state].node
-      and is_longest(
-        Int(trie.moves[trie.states[fallback].first_move + choice]),
-        trie.words,
-        (word + [node])[1..],
-      )
+      and trie.nodes[fallback] == trie.nodes[overlap.state]
+      and is_longest(Int(trie.moves_from(fallback)[choice]), trie.words, (word + [node])[1..])
   } else {
     is_longest(node, trie.words, (word + [node])[1..])
+  }
+}
+
+proof fn are_moves_once_changed(
+  moves: [u32],
+  inherited: [u32],
+  children: [Change],
+  words: [NodePath],
+  word: [Int],
+  successors: [u32],
+) {
+  require are_children(children, words, word, successors), is_changed(moves, inherited, children, 0)
+  require inherited.size == successors.size and every choice, node in successors {
+    is_longest(Int(inherited[choice]), words, (word + [Int(node)])[1..])
+  }
+
+  claim are_moves(moves, words, word, successors)
+
+  prove every choice, node in successors {
+    is_longest(Int(moves[choice]), words, word + [Int(node)])
+  } by {
+    if words.has(word + [Int(node)]) {
+      endings.whole_is_longest(moves[choice], words)
+    } else {
+      endings.longest_without_first(Int(inherited[choice]), words, word + [Int(node)])
+    }
   }
 }
 
