@@ -6,7 +6,7 @@ import testwalks { FlowGraph, Options }
 type Edges = List<(Text, Text)>
 
 // Every graph goes from "start" to "finish".
-type Shape = choices | looped | linked | app | site | chain | ring
+type Shape = choices | looped | linked | app | site | chain | ring | hub
 
 fn choices(count: Int) -> Edges {
   var edges: Edges = [("start", "join 0"), ("join {count}", "finish")]
@@ -37,6 +37,12 @@ fn chain(count: Int) -> Edges {
   edges
 }
 
+fn hub(count: Int) -> Edges {
+  var edges: Edges = [("start", "home"), ("home", "finish")]
+  for n in 0..count { edges.extend([("home", "{n}"), ("{n}", "home")]) }
+  edges
+}
+
 fn edges_of(shape: Shape) -> Edges {
   match shape {
     :choices => choices(16)  // Two-way choices in a row.
@@ -46,6 +52,7 @@ fn edges_of(shape: Shape) -> Edges {
     :site => screens(5_000, 9)
     :chain => chain(20_000)  // Each step can be repeated.
     :ring => screens(1_000, 0)
+    :hub => hub(100_000)  // A home page links to each page, and each links back.
   }
 }
 
@@ -53,6 +60,7 @@ fn time(shape: Shape) {
   graph = FlowGraph.new(edges_of(shape), ["start"], ["finish"])
   var options = Options {}
   if shape is :site | :chain { options.cover = [:edge_pairs] }
+  if shape is :hub { options.cover = [:edges] }
   if shape is :app {
     options.impossible = graph.edge_pairs().chunks(25).map(pairs => pairs[pairs.size - 1])
   }

@@ -7,11 +7,13 @@
 
 import graph { Graph }
 
-pub type Compass { pub readonly moves: Graph, bounds: List<u32> }
+// Leaving a node takes one step, except from `first_free` on, where it takes none.
+pub type Compass { pub readonly moves: Graph, first_free: Size, bounds: List<u32> }
 
-pub fn Compass.new(take moves: Graph) -> Compass {
+// Every loop has to take at least one step.
+pub fn Compass.new(take moves: Graph, first_free: Size) -> Compass {
   bounds = List.filled(moves.node_count, u32(0))
-  Compass { moves, bounds }
+  Compass { moves, first_free, bounds }
 }
 
 // Returns a shortest route to a goal, with both of its ends. Some goal has to be reachable, and a
@@ -22,13 +24,14 @@ pub fn Compass.route(edit self, from: Int, is_goal: fn(Int) -> Bool) -> List<Int
     at = route[route.size - 1]
     if is_goal(at) { return route }
     next = Int(@moves.successors(at).min_by(node => @bounds[node]) else panic("this is a dead end"))
-    if @bounds[next] < @bounds[at] {
+    bound = @bounds[next] + if at < @first_free { 1 } else { 0 }
+    if bound <= @bounds[at] {
       route.push(next)
       continue
     }
 
     if @bounds[next] >= @moves.node_count { panic("no goal is reachable") }
-    @bounds[at] = @bounds[next] + 1
+    @bounds[at] = bound
     if route.size > 1 { _ = route.pop() }
   }
 }

@@ -2,9 +2,25 @@
 
 part of tracker
 
-// The moves that a walk may make, as a graph of the tracker's states and two more. The allowed
-// walks are just its routes from `begin` to `end`.
-pub data Maze { moves: Graph, begin: Size, end: Size, is_reached: List<Bool>, can_end: List<Bool> }
+// The moves that a walk may make, as a graph whose routes from `begin` to `end` are just the
+// allowed walks. Its states are the tracker's, then a *junction* for each half of a long row of
+// moves, and then those two.
+//
+// A state with a long row leads to its halves' junctions, which lead on in the same way. States
+// share those, so a node with many links in and out needs no move for each pair of them.
+pub data Maze {
+  moves: Graph,
+  first_junction: Size,
+  begin: Size,
+  end: Size,
+  is_reached: List<Bool>,
+  can_end: List<Bool>,
+}
+
+// How many steps a state adds to a walk. Only the tracker's states are at a node.
+pub fn Maze.steps_at(self, state: Int) -> u32 {
+  if state < @first_junction { 1 } else { 0 }
+}
 
 // Whether some allowed walk goes through a state.
 pub fn Maze.is_usable(self, state: Int) -> Bool { @is_reached[state] and @can_end[state] }
@@ -12,7 +28,7 @@ pub fn Maze.is_usable(self, state: Int) -> Bool { @is_reached[state] and @can_en
 pub fn Tracker.maze(self, course: Course) -> Maze {
   claim @misses_no_move(course, result)
 
-  begin = @state_count()
+  begin = @begin()
   end = begin + 1
   var edges = @allowed_moves(course)
   spec forward = edges
@@ -26,8 +42,12 @@ pub fn Tracker.maze(self, course: Course) -> Maze {
     prove edges[at] == (edge.1, edge.0)
   }
 
-  Maze { moves, begin, end, is_reached, can_end }
+  Maze { moves, first_junction: @state_count(), begin, end, is_reached, can_end }
 }
+
+fn Tracker.junction(self, half: Int) -> Int { @state_count() + half }
+
+fn Tracker.begin(self) -> Int { @junction(@trie.halves.rows.size) }
 
 fn turn_round(edit edges: [(Int, Int)]) {
   claim every at, edge in old edges { edges[at] == (edge.1, edge.0) }
@@ -37,14 +57,29 @@ fn turn_round(edit edges: [(Int, Int)]) {
 
 // Whether the maze has to have this move. Its last two states are `begin` and `end`.
 spec fn Tracker.may_move(self, course: Course, from: Int, to: Int) -> Bool {
-  spec begin = @state_count()
-  if from == begin { return course.starts.has(to) and @is_open(to) }
-  @is_open(from)
-    and if to == begin + 1 {
-      course.finishes.has(@node_of(from))
-    } else {
-      @trie.leads(from, to) and @is_open(to)
-    }
+  if from == @begin() { return course.starts.has(to) and @is_open(to) }
+  if @is_open(from) {
+    return @row_leads(@trie.moves[from], to)
+      or (to == @begin() + 1 and course.finishes.has(@node_of(from)))
+  }
+
+  @trie.halves.rows.get(from - @state_count()) is some(row) and @row_leads(row, to)
+}
+
+spec fn Tracker.row_leads(self, row: Row, to: Int) -> Bool {
+  match row {
+    :whole(items) => @is_open(to) and any item in items { item == to }
+    :split(left, right, _) => to == @junction(left) or to == @junction(right)
+  }
+}
+
+// Whether this is the row of an open state or a junction.
+spec fn Tracker.has_row(self, from: Int, row: Row) -> Bool {
+  if @is_open(from) {
+    @trie.moves[from] == row
+  } else {
+    @trie.halves.rows.get(from - @state_count()) == row
+  }
 }
 
 spec fn Tracker.is_open(self, state: Int) -> Bool {
@@ -53,7 +88,7 @@ spec fn Tracker.is_open(self, state: Int) -> Bool {
 
 // Whether the maze's searches followed each move that they had to.
 pub spec fn Tracker.misses_no_move(self, course: Course, maze: Maze) -> Bool {
-  spec size = @state_count() + 2
+  spec size = @begin() + 2
   maze.is_reached.size == size
     and maze.can_end.size == size
     and maze.is_reached[size - 2]
@@ -69,11 +104,11 @@ pub spec fn Tracker.misses_no_move(self, course: Course, maze: Maze) -> Bool {
 }
 
 fn Tracker.allowed_moves(self, course: Course) -> List<(Int, Int)> {
-  claim every from in 0..@state_count() + 2 {
-    every to in 0..@state_count() + 2 { not @may_move(course, from, to) or result.has((from, to)) }
+  claim every from in 0..@begin() + 2 {
+    every to in 0..@begin() + 2 { not @may_move(course, from, to) or result.has((from, to)) }
   }
 
-  begin = @state_count()
+  begin = @begin()
   var edges = List<(Int, Int)>()
   for from in 0..=begin {
     invariant every earlier in 0..from {
@@ -90,27 +125,37 @@ fn Tracker.allowed_moves(self, course: Course) -> List<(Int, Int)> {
 
 fn Tracker.add_moves(self, course: Course, from: Int, edit edges: List<(Int, Int)>) {
   claim (old edges).is_prefix_of(edges)
-  claim every to in 0..@state_count() + 2 {
-    not @may_move(course, from, to) or edges.has((from, to))
-  }
+  claim every to in 0..@begin() + 2 { not @may_move(course, from, to) or edges.has((from, to)) }
 
   is_banned = @marks.is_banned
-  begin = @state_count()
-  if from == begin {
+  if from == @begin() {
     for start in course.starts {
       if not is_banned[start] { edges.push((from, start)) }
     }
+  } else if from >= @state_count() {
+    @add_row(from, @trie.halves.rows[from - @state_count()], edit edges)
   } else if not is_banned[from] {
-    ways_on = @trie.listed_moves(from)
-    for choice, next in ways_on {
+    @add_row(from, @trie.moves[from], edit edges)
+    if course.finishes.has(@node_of(from)) { edges.push((from, @begin() + 1)) }
+  }
+}
+
+fn Tracker.add_row(self, from: Int, row: Row, edit edges: List<(Int, Int)>) {
+  claim (old edges).is_prefix_of(edges)
+  claim every to in 0..@begin() + 2 { not @row_leads(row, to) or edges.has((from, to)) }
+
+  match row {
+    :whole(items) => for choice, next in items {
       invariant every earlier in 0..choice {
-        not @is_open(ways_on[earlier]) or edges.has((from, Int(ways_on[earlier])))
+        not @is_open(items[earlier]) or edges.has((from, Int(items[earlier])))
       }
 
-      if not is_banned[next] { edges.push((from, Int(next))) }
+      if not @marks.is_banned[next] { edges.push((from, Int(next))) }
     }
-
-    if course.finishes.has(@node_of(from)) { edges.push((from, begin + 1)) }
+    :split(left, right, _) => {
+      edges.push((from, @junction(left)))
+      edges.push((from, @junction(right)))
+    }
   }
 }
 
@@ -152,6 +197,29 @@ proof fn stays_open(tracker: Tracker, course: Course, walk: [Int], last: Int) {
   }
 }
 
+// A state or a junction leads to each open state in its row, through the junctions of its halves.
+proof fn leads_to_item(tracker: Tracker, course: Course, maze: Maze, from: Int, row: Row, to: Int) {
+  require tracker.misses_no_move(course, maze), tracker.is_open(to), tracker.has_row(from, row)
+  claim if any item in items_of(row, tracker.trie.halves.items) { item == to } {
+    (maze.is_reached[to] or not maze.is_reached[from])
+      and (maze.can_end[from] or not maze.can_end[to])
+  }
+
+  decreases if from < tracker.state_count() { tracker.begin() } else { from }
+
+  if row is :split(left, right, _) {
+    leads_to_item(tracker, course, maze, tracker.junction(left), tracker.trie.halves.rows[left], to)
+    leads_to_item(
+      tracker,
+      course,
+      maze,
+      tracker.junction(right),
+      tracker.trie.halves.rows[right],
+      to,
+    )
+  }
+}
+
 proof fn stays_reached(tracker: Tracker, course: Course, maze: Maze, walk: [Int], last: Int) {
   require tracker.tracks(course, tracker.paths()), tracker.misses_no_move(course, maze)
   require course.allows(walk), 0 <= last < walk.size
@@ -162,6 +230,15 @@ proof fn stays_reached(tracker: Tracker, course: Course, maze: Maze, walk: [Int]
   if last > 0 {
     stays_open(tracker, course, walk, last - 1)
     stays_reached(tracker, course, maze, walk, last - 1)
+    from = tracker.state_at(walk, last - 1)
+    leads_to_item(
+      tracker,
+      course,
+      maze,
+      from,
+      tracker.trie.moves[from],
+      tracker.state_at(walk, last),
+    )
   }
 }
 
@@ -175,6 +252,15 @@ proof fn can_still_end(tracker: Tracker, course: Course, maze: Maze, walk: [Int]
   if last < walk.size - 1 {
     stays_open(tracker, course, walk, last + 1)
     can_still_end(tracker, course, maze, walk, last + 1)
+    from = tracker.state_at(walk, last)
+    leads_to_item(
+      tracker,
+      course,
+      maze,
+      from,
+      tracker.trie.moves[from],
+      tracker.state_at(walk, last + 1),
+    )
   }
 }
 

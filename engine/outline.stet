@@ -72,12 +72,13 @@ fn pipes_for(maze: Maze, regions: Components, layout: Layout) -> List<Pipe> {
   ]
   for from in 0..layout.state_count {
     if not maze.is_usable(from) { continue }
+    cost = Int(maze.steps_at(from))
     for to in maze.moves.successors(from) {
       if not maze.is_usable(to) { continue }
-      pipes.push(Pipe { from, to, capacity, cost: 1 })
+      pipes.push(Pipe { from, to, capacity, cost })
       if regions.labels[from] == regions.labels[to] { continue }
       if layout.gate_in(regions.labels[to]) is some(gate) {
-        pipes.push(Pipe { from, to: gate, capacity, cost: 1 })
+        pipes.push(Pipe { from, to: gate, capacity, cost })
       }
 
       if layout.gate_out(regions.labels[from]) is some(gate) {

@@ -1,7 +1,7 @@
 // Builds walks that cover a list of goals. It takes their outlines, and wherever one tours a
 // region, keeps going to the nearest goal there that's still uncovered.
 
-import graph { Components, Graph }
+import graph { Components, Graph, Search, Step }
 import ./compass { Compass }
 import ./links { NodePath }
 import ./outline { Stop }
@@ -22,7 +22,8 @@ pub fn walks(course: Course, goals: [NodePath]) -> List<NodePath> {
     for stop in stops { checklist.visit(stop.state) }
   }
 
-  var compass = Compass.new(inside(maze.moves, regions))
+  var compass = Compass.new(inside(maze.moves, regions), maze.first_junction)
+  var search = Search.new(maze.moves.node_count)
   outlines.map(stops => {
     var states = List<Int>()
     for at, stop in stops {
@@ -35,10 +36,10 @@ pub fn walks(course: Course, goals: [NodePath]) -> List<NodePath> {
       }
 
       exit = stops.get(at + 1)?.state else maze.end
-      states.append(way_out(maze, compass.moves, states[states.size - 1], u32(exit)))
+      states.append(way_out(maze, compass.moves, edit search, states[states.size - 1], u32(exit)))
     }
 
-    states.map(state => tracker.node_of(state))
+    states.filter(state => state < maze.first_junction).map(state => tracker.node_of(state))
   })
 }
 
@@ -47,13 +48,21 @@ fn inside(moves: Graph, regions: Components) -> Graph {
   moves.filter_edges((from, edge) => regions.labels[from] == regions.labels[edge.target])
 }
 
-// Returns the fewest states to go through between a state and one just outside its region.
-fn way_out(maze: Maze, inner_moves: Graph, from: Int, exit: u32) -> List<Int> {
-  if maze.moves.successors(from).has(exit) { return [] }
-  route = inner_moves.shortest_path(from, state => maze.moves.successors(state).has(exit))
-    else panic("a region's states all lead to each other")
+// Returns the states to go through between a state and one just outside its region, by the route
+// with the fewest steps.
+fn way_out(maze: Maze, inner_moves: Graph, edit search: Search, from: Int, exit: u32) -> List<Int> {
+  // allow(slow-guard): the list that it checks has one start.
+  search.start([Step { to: from, cost: 0 }])
+  while search.next() is some((at, _)) {
+    if maze.moves.successors(at).has(exit) {
+      route = search.paths.path(at) else panic("the search has just come this way")
+      return route.nodes[1..].map(state => Int(state))
+    }
 
-  copy route[1..]
+    for to in inner_moves.successors(at) { _ = search.relax(Step { to, cost: maze.steps_at(to) }) }
+  }
+
+  panic("a region's states all lead to each other")
 }
 
 // Which goals are still to be covered.
@@ -67,7 +76,7 @@ type Checklist {
 // A goal only has several states if an impossible sequence contains it. Then any usable one will
 // do as its home, though another might have saved a walk.
 fn Checklist.new(tracker: Tracker, maze: Maze, regions: Components, goal_count: Size) -> Checklist {
-  var goal_at: List<Int?> = List.filled(tracker.state_count(), none)
+  var goal_at: List<Int?> = List.filled(maze.moves.node_count, none)
   var first_states: List<Int?> = List.filled(goal_count, none)
   for state in 0..tracker.state_count() {
     if not maze.is_usable(state) { continue }

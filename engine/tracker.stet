@@ -11,6 +11,7 @@ import graph { Graph }
 import ./endings { ends_with, is_longest }
 import ./links { Links, NodePath }
 import ./marks { Marks, Subject }
+import ./rows { Row, items_of }
 import ./sequences { avoids, contains, is_at }
 import ./trie { Trie, follows, is_level, no_later_level }
 

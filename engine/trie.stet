@@ -239,14 +239,6 @@ fn Trie.link_state(edit self, overlap: Overlap, edit next_level: List<Overlap>) 
   )
 }
 
-// The next state by each of the links from a state's node.
-pub fn Trie.listed_moves(self, state: Int) -> List<u32> {
-  proved require @is_linked(state)
-
-  size = @links.successors(@nodes[state]).size
-  List.filled_by(size, choice => @halves.get(@moves[state], choice))
-}
-
 // Returns the state after each of a walk's nodes.
 pub fn Trie.states_along(self, walk: [Int]) -> List<Int> {
   require 0 <= walk[0] < @links.node_count

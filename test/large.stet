@@ -1,7 +1,7 @@
 // Plans large graphs, and checks how many walks and steps they take.
 
 import random
-import testwalks { FlowGraph, Options, Plan }
+import testwalks { FlowGraph, Options, Plan, Steps }
 
 data WrongCount { expected: Int, found: Int }
 
@@ -82,10 +82,22 @@ fn tangled_screens() {
   check_steps(app.plan(Options { impossible }), 45_100)
 }
 
+// One walk visits each page once, and goes home after each. Forbidding it to go straight back to
+// the same page costs nothing.
+fn hub() {
+  var edges = List<(Text, Text)>()
+  for page in 0..50_000 { edges.extend([("home", "{page}"), ("{page}", "home")]) }
+  impossible: List<Steps> = List.filled_by(50_000, page => ["{page}", "home", "{page}"])
+  plan = FlowGraph.new(edges, ["home"], ["home"]).plan(Options { cover: [:edges], impossible })
+  check(1, plan.walks.size)
+  check(100_001, step_count(plan))
+}
+
 fn main() {
   row_of_choices()
   fully_linked()
   repeatable_steps()
   ring()
   tangled_screens()
+  hub()
 }
