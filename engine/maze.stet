@@ -145,11 +145,7 @@ fn Tracker.add_row(self, from: Int, row: Row, edit edges: List<(Int, Int)>) {
   claim every to in 0..@begin() + 2 { not @row_leads(row, to) or edges.has((from, to)) }
 
   match row {
-    :whole(items) => for choice, next in items {
-      invariant every earlier in 0..choice {
-        not @is_open(items[earlier]) or edges.has((from, Int(items[earlier])))
-      }
-
+    :whole(items) => for next in items {
       if not @marks.is_banned[next] { edges.push((from, Int(next))) }
     }
     :split(left, right, _) => {

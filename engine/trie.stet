@@ -169,7 +169,6 @@ pub fn Trie.link(edit self, level: [Overlap], size: ProofOnly<Int>) -> List<Over
         == any parent in level[..done] { is_child(word, @words[parent.state]) }
     }
 
-    prove not lists(level[..done], overlap.state)
     @link_state(overlap, edit next_level)
   }
 
@@ -218,7 +217,6 @@ fn Trie.link_state(edit self, overlap: Overlap, edit next_level: List<Overlap>) 
   }
 
   for done, child in @children[overlap.state] {
-    invariant is_part_of_level(next_level, @words, word.size + 1)
     invariant every state in 0..@nodes.size {
       lists(next_level, state)
         == (lists(old next_level, state)

@@ -67,6 +67,7 @@ proof fn inherits(trie: Trie, overlap: Overlap, choice: Int) {
   }
 }
 
+// A state's moves are its fallback's, changed to lead to its own children.
 proof fn are_moves_once_changed(
   moves: [u32],
   inherited: [u32],
@@ -82,6 +83,7 @@ proof fn are_moves_once_changed(
 
   claim are_moves(moves, words, word, successors)
 
+  // A child is the longest word there could be. Where there's none, the fallback's move is right.
   prove every choice, node in successors {
     is_longest(Int(moves[choice]), words, word + [Int(node)])
   } by {
