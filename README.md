@@ -65,7 +65,7 @@ Can't cover home > cart > paid: it contains an impossible sequence
 
 A walk covers a requirement if it has those nodes in a row. It may go through a start or a finish on its way.
 
-The plan aims for few walks first, so one of them can be very long. It uses the fewest walks possible, unless an impossible sequence contains a whole requirement that's still to be covered and isn't part of another such requirement. Even then, none is spare. If the graph has no loops, those walks also take the fewest steps, with the same exception. Otherwise the number of steps is kept low, but isn't always the least.
+The plan aims for few walks first, so one of them can be very long. It uses the fewest walks possible, unless the middle of an impossible sequence, without its first and last nodes, has a whole requirement that's still to be covered and isn't part of another such requirement. Even then, none is spare. If the graph has no loops, those walks also take the fewest steps, with the same exception. Otherwise the number of steps is kept low, but isn't always the least.
 
 ## Large graphs
 The number of prime paths can be exponential: nine screens that all link to each other have a million, and a few more would fill your memory. For a large map, set `search_limit` or leave `:prime_paths` out of `cover`. A call that goes past the limit fails before it has stored any paths.

@@ -73,8 +73,8 @@ type Checklist {
   left_in: List<Int>,  // For each region, how many uncovered goals have their home there.
 }
 
-// A goal only has several states if an impossible sequence contains it. Then any usable one will
-// do as its home, though another might have saved a walk.
+// A goal only has several usable states if it's in the middle of an impossible sequence. Then any
+// will do as its home, though another might have saved a walk.
 fn Checklist.new(tracker: Tracker, maze: Maze, regions: Components, goal_count: Size) -> Checklist {
   var goal_at: List<Int?> = List.filled(maze.moves.node_count, none)
   var first_states: List<Int?> = List.filled(goal_count, none)

@@ -21,6 +21,13 @@ fn outermost(paths: [Text]) -> List<Text> {
   paths.filter(path => not paths.any(other => other != path and other.contains(path)))
 }
 
+// Whether an impossible sequence has one of the goals, and more both before and after it.
+fn has_goal_inside_impossible(world: World, goals: [Text]) -> Bool {
+  world.impossible.any(sequence => {
+    sequence.size > 2 and goals.any(goal => sequence[1..sequence.size - 1].contains(goal))
+  })
+}
+
 // The model takes time that's exponential in the number of paths.
 const most_goals = 9
 
@@ -47,13 +54,15 @@ test "no walk can be dropped without losing coverage" (seed: u64) {
   }
 }
 
-test "there are as few walks as can be, unless an impossible sequence contains a goal" (seed: u64) {
+test "there are as few walks as can be, unless a goal is inside an impossible sequence" (
+  seed: u64,
+) {
   world = model.random_job(seed, 6)
   for cover in mixes {
     plan = flow_of(world).plan(Options { ..options_of(world), cover })
     goals = outermost(open_paths(world, plan))
     if goals.size > most_goals { continue }
-    if goals.any(path => world.impossible.any(sequence => sequence.contains(path))) { continue }
+    if has_goal_inside_impossible(world, goals) { continue }
     expect plan.walks.size == world.fewest_walks(goals)
   }
 }
@@ -64,7 +73,7 @@ test "without loops, the walks take as few steps as can be, with the same except
     plan = flow_of(world).plan(Options { ..options_of(world), cover })
     goals = outermost(open_paths(world, plan))
     if goals.size > most_goals { continue }
-    if goals.any(path => world.impossible.any(sequence => sequence.contains(path))) { continue }
+    if has_goal_inside_impossible(world, goals) { continue }
     expect plan.walks.size == world.fewest_walks(goals)
     expect plan.walks.sum(walk => walk.steps.size) == world.fewest_steps(goals, plan.walks.size)
   }
