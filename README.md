@@ -65,7 +65,7 @@ Can't cover home > cart > paid: it contains an impossible sequence
 
 A walk covers a requirement if it has those nodes in a row. It may go through a start or a finish on its way.
 
-The plan aims for few walks first, so one of them can be very long. It uses the fewest walks possible, unless the middle of an impossible sequence, without its first and last nodes, has a whole requirement that's still to be covered and isn't part of another such requirement. Even then, none is spare. If the graph has no loops, those walks also take the fewest steps, with the same exception. Otherwise the number of steps is kept low, but isn't always the least.
+The plan aims for few walks first, so one of them can be very long. It uses the fewest walks possible, unless the middle of an impossible sequence, without its first and last nodes, has a whole requirement that's still to be covered and isn't part of another such requirement. Even then, none is spare. If the graph has no loops, those walks also take the fewest steps, with the same exception. Otherwise the number of steps is kept low, but isn't always the least, and a small plan can take over twice as many.
 
 ## Large graphs
 The number of prime paths can be exponential: nine screens that all link to each other have a million, and a few more would fill your memory. For a large map, set `search_limit` or leave `:prime_paths` out of `cover`. A call that goes past the limit fails before it has stored any paths.
@@ -77,10 +77,11 @@ These times are from bench/main.stet:
 | Graph | Requirements | Walks | Time | Memory |
 |-|-:|-:|-:|-:|
 | 20,000 repeatable steps, edge pairs only | 80,001 | 2 | 0.1 s | 0.1 GB |
+| A home page with 100,000 pages, edges only | 200,002 | 1 | 0.2 s | 0.2 GB |
 | 16 two-way choices in a row | 65,698 | 65,536 | 0.9 s | 0.5 GB |
-| 5,000 pages with 10 links each, edge pairs only | 498,969 | 13 | 2.5 s | 0.6 GB |
-| 24 screens with 3 links each, and some impossible sequences | 587,912 | 11,835 | 21 s | 0.7 GB |
-| 9 screens that all link to each other | 1,071,418 | 48,981 | 29 s | 2.4 GB |
+| 5,000 pages with 10 links each, edge pairs only | 498,969 | 13 | 1.7 s | 0.7 GB |
+| 24 screens with 3 links each, and some impossible sequences | 587,912 | 11,835 | 18 s | 0.7 GB |
+| 9 screens that all link to each other | 1,071,418 | 48,981 | 23 s | 2.6 GB |
 
 ## What's proved, checked and tested
 An *allowed* walk follows your edges from one of your starts to one of your finishes, and has none of your impossible sequences.
@@ -108,4 +109,4 @@ An *allowed* walk follows your edges from one of your starts to one of your fini
 
 **Only tested by examples:** How many steps the walks take on large graphs, which graphs `FlowGraph.new` refuses, the details in a `BadOptions`, and just when `search_limit` is reached.
 
-**Memory is only tested,** under a cap, on random maps of several hundred pages.
+**Memory is only tested,** on random maps of several hundred pages: a call that goes past `search_limit` takes little, and a plan for a map with hubs takes an amount in proportion to its input and its answer.
