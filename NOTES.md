@@ -1,26 +1,30 @@
 # Notes
 
 ## Open questions about the spec
-- **Are single edges requirements?** The spec lists edge pairs and prime paths, but says that testers want their edges covered. When every longer path through an edge is uncoverable, nothing else would exercise it. So edges are requirements too, unless the caller leaves them out.
-- **What makes a set of walks short?** We take it to mean few walks first, and then few steps. So one long walk is preferred to two short ones.
-- **Is an impossible sequence consecutive?** We take it to be. It can't say "never B at any time after A".
-- **May a walk cover a requirement with a detour in the middle?** We take it that it may not.
-- **Should an uncoverable prime path be replaced by its feasible parts?** We take it that it shouldn't, though the edges and edge pairs in it are still covered if those were asked for. So with prime paths alone, home>cart>paid>receipt with the finish at paid gets no walk at all, and its one prime path is listed as uncoverable.
-- **Is it enough that no walk is spare, where fewer would do?** We take it to be, in the one case that README.md names. With the edges a>a, a>b and b>b, and a>a>b>b>b impossible, the edges get two walks, though a>a>b>b alone would do.
-- **Should anything limit the size of an answer?** Only `search_limit` does, and it counts the paths that the search for prime paths tries. It doesn't count their steps, and does nothing if `cover` leaves them out.
+None.
 
 ## Rules that must always hold
 1. Every walk that I'm given follows real edges from a start to a finish.
 2. No walk that I'm given contains a sequence that I marked impossible.
 3. Every requirement is either covered or listed as uncoverable, and never both.
-4. A requirement is only called uncoverable if no allowed walk could cover it.
+4. A requirement is only called uncoverable if no allowed walk could cover it. It's only called too long if no allowed walk within my time limit contains it, and the time that it's said to need is exactly the least.
 5. A walk covers just what the plan says it does.
 6. I can't drop a new walk without losing coverage, counting the walks that I've already run.
 7. The lists of edge pairs and prime paths miss none, and have nothing extra.
 8. A call that goes past my `search_limit` tells me so without filling my memory first.
 9. A page with many links doesn't make a small plan take a lot of memory.
+10. No new walk takes longer than my time limit. Rules 3 and 6 hold with a limit too.
+11. Neither running time nor memory grows with the size of my times or my limit.
 
 ## Other rules
+- Edges are requirements unless the caller leaves them out, since nothing else would exercise an edge whose longer paths are all uncoverable.
+- Few walks come before few steps, so one long walk is preferred to two short ones.
+- An impossible sequence is consecutive. It can't say "never B at any time after A". A requirement with a detour in the middle isn't covered.
+- An uncoverable prime path isn't replaced by its feasible parts. So with prime paths alone, home>cart>paid>receipt with the finish at paid gets no walk at all. The same goes for one that's too long.
+- A node's time is from 1 to 1,000,000, and is 1 if it isn't given. A walk's time counts every visit, the first and last included. Times without a limit change no walk.
+- If all the new walks of the plan without a limit would fit, the plan is that same plan. Otherwise the walks are well filled, but needn't be the fewest.
+- The three other reasons for being uncoverable come before "too long". A submitted walk may be over the limit, and what it covers is never too long. A requirement that fits is covered, even if it's part of one that doesn't.
+- Options are refused in this order: the impossible sequences, the submitted walks, the times and then the limit. All of those come before `TooManyPaths`. An entry in the times is checked for its name, then its range, and then against the earlier entries. The same time given twice counts once.
 - The same input always gives the same answer, in the same order.
 - An edge, a start or a finish that's given twice counts once. Names are compared exactly, including their case.
 - A node that's both a start and a finish may have no edges. It's then a prime path, and a walk of one step.
