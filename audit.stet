@@ -34,10 +34,12 @@ spec fn FlowGraph.rightly_gives_up(
   }
 }
 
-// Whether the impossible sequences are paths, and the walks that were run are allowed ones.
+// Whether the impossible sequences are paths, the walks that were run are allowed ones, and the
+// times make sense.
 spec fn FlowGraph.accepts(self, options: Options) -> Bool {
   (every sequence in options.impossible { @is_path(sequence) })
     and every steps in options.already_run { @is_walk(steps) and avoids(steps, options.impossible) }
+    and @accepts_times(options.times)
 }
 
 // Whether the plan's `already_run` is just the submitted walks, in their order.

@@ -13,6 +13,9 @@ pub data Options {
 
   // How many loop-free paths the search for prime paths may try.
   search_limit: Size? = none,
+
+  // How long a visit to each node takes, from 1 to 1,000,000 in any unit. Other nodes take 1.
+  times: List<(Text, Int)> = [],
 }
 
 // Its other fields refer to a requirement by its index in `requirements`.
@@ -23,8 +26,9 @@ pub data Plan {
   uncoverable: List<Uncoverable>,
 }
 
-// `covers` has every requirement that's in the walk, even if other walks have it too.
-pub data Walk { steps: Steps, covers: List<Cover> }
+// `covers` has every requirement that's in the walk, even if other walks have it too. `time` is the
+// sum of its steps' times.
+pub data Walk { steps: Steps, covers: List<Cover>, time: Int }
 
 pub type Cover = survey.Cover
 
@@ -32,8 +36,11 @@ pub data Uncoverable { requirement: Size, reason: Obstacle }
 
 pub type Obstacle = survey.Obstacle
 
-// One of the sequences in the Options was refused. `index` is its position in its list.
-pub type BadOptions = impossible(index: Size, flaw: Flaw) | already_run(index: Size, flaw: Flaw)
+// Something in the Options was refused. `index` is its position in its list.
+pub type BadOptions =
+  | impossible(index: Size, flaw: Flaw)
+  | already_run(index: Size, flaw: Flaw)
+  | times(index: Size, flaw: TimeFlaw)
 
 pub type Flaw =
   | empty
@@ -48,6 +55,7 @@ BadOptions is Shown {
     match self {
       :impossible(index, flaw) => "impossible[{index}] {flaw}"
       :already_run(index, flaw) => "already_run[{index}] {flaw}"
+      :times(index, flaw) => "times[{index}] {flaw}"
     }
   }
 }
@@ -81,6 +89,10 @@ pub fn FlowGraph.plan(self, options: Options = Options {}) -> Plan fails BadOpti
 
   claim if succeeds {
     every walk in result.walks + result.already_run { walk.has_exact_covers(result.requirements) }
+  }
+
+  claim if succeeds {
+    every walk in result.walks + result.already_run { walk.time == options.time_of(walk.steps) }
   }
 
   claim if succeeds { @is_exact_list(result.requirements, options.cover) }
@@ -125,14 +137,15 @@ fn FlowGraph.draft(self, options: Options) -> Plan {
       and every walk in result.already_run { walk.has_exact_covers(result.requirements) }
   }
 
-  course = @course(options.impossible)
+  course = @course(options)
   requirements = @requirements(options)
   tracker = Tracker.new(course, requirements)
 
   // The real names are made last, so that they take no memory while the walks are being built.
   names: ProofOnly<List<Steps>> = proof_only(@all_names(requirements))
-  already_run =
-    options.already_run.map(steps => @described(@numbered(steps), requirements, names, tracker))
+  already_run = options.already_run.map(
+    steps => @described(@numbered(steps), course, requirements, names, tracker)
+  )
   uncoverable = @uncoverable(course, requirements, names, tracker, proof_only(options.impossible))
   var is_open = List.filled(requirements.size, true)
   for blocked in uncoverable { is_open[blocked.requirement] = false }
@@ -141,7 +154,8 @@ fn FlowGraph.draft(self, options: Options) -> Plan {
   }
 
   goals = survey.goals(requirements, is_open, tracker)
-  walks = tour.walks(course, goals).map(path => @described(path, requirements, names, tracker))
+  walks =
+    tour.walks(course, goals).map(path => @described(path, course, requirements, names, tracker))
   listed = @listed(requirements, proof_only(options.cover))
   proof only_spelling(self, requirements, listed, names)
   Plan { requirements: listed, walks, already_run, uncoverable }
@@ -162,6 +176,8 @@ fn FlowGraph.check_options(self, options: Options) fails BadOptions {
   for index, steps in options.already_run {
     if @flaw_in_walk(steps, banned) is some(flaw) { fail :already_run(index, flaw) }
   }
+
+  @check_times(options.times)
 }
 
 fn FlowGraph.flaw_in_walk(self, steps: [Text], banned: Bans) -> Flaw? {
@@ -185,14 +201,15 @@ fn FlowGraph.flaw_in_path(self, steps: [Text]) -> Flaw? {
   none
 }
 
-fn FlowGraph.course(self, impossible: [Steps]) -> Course {
-  claim @is_course(result, impossible)
+fn FlowGraph.course(self, options: Options) -> Course {
+  claim @is_course(result, options.impossible)
 
   Course {
     links: @links,
     starts: @numbered(@starts.keys()),
     finishes: Set.of(@numbered(@finishes.keys())),
-    impossible: impossible.map(sequence => @numbered(sequence)),
+    impossible: options.impossible.map(sequence => @numbered(sequence)),
+    times: @node_times(options),
   }
 }
 
@@ -230,6 +247,7 @@ fn FlowGraph.uncoverable(
 fn FlowGraph.described(
   self,
   walk: [Int],
+  course: Course,
   requirements: [NodePath],
   listed: ProofOnly<List<Steps>>,
   tracker: Tracker,
@@ -240,5 +258,5 @@ fn FlowGraph.described(
   steps = @named(walk)
   covers = survey.covers(walk, requirements, tracker)
   proof covers_by_name(self, covers, walk, steps, requirements, listed)
-  Walk { steps, covers }
+  Walk { steps, covers, time: course.time_of(walk) }
 }

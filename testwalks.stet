@@ -3,7 +3,7 @@
 
 pub module
 
-part numbering, listing, planning, pruning, audit, proofs/listing, proofs/planning
+part numbering, listing, planning, times, pruning, audit, proofs/listing, proofs/planning
 
 import graph { Count }
 import ./engine/bans { Bans }

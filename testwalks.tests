@@ -10,8 +10,8 @@ test "the audit refuses a spoiled plan" {
   expect graph.passes_audit(plan, [])
 
   match each(Spoiler.all) {
-    :no_start => plan.walks.push(Walk { steps: ["f"], covers: [] })
-    :no_finish => plan.walks.push(Walk { steps: ["s"], covers: [] })
+    :no_start => plan.walks.push(Walk { steps: ["f"], covers: [], time: 1 })
+    :no_finish => plan.walks.push(Walk { steps: ["s"], covers: [], time: 1 })
     :false_edge => plan.walks[0].steps.push("f")
     :wrong_place => plan.walks[0].covers[0].at += 1
     :unknown_cover => plan.walks[0].covers.push(Cover { requirement: 2, at: 0 })

@@ -15,8 +15,16 @@ import ./rows { Row, items_of }
 import ./sequences { avoids, contains, is_at }
 import ./trie { Trie, follows, is_level, no_later_level }
 
-// Where walks may go.
-pub data Course { links: Links, starts: List<Int>, finishes: Set<Int>, impossible: List<NodePath> }
+// Where walks may go, and how long a visit to each node takes.
+pub data Course {
+  links: Links,
+  starts: List<Int>,
+  finishes: Set<Int>,
+  impossible: List<NodePath>,
+  times: List<u32>,
+}
+
+pub fn Course.time_of(self, walk: [Int]) -> Int { walk.sum(node => Int(@times[node])) }
 
 pub spec fn Course.allows(self, walk: [Int]) -> Bool {
   @links.is_path(walk)

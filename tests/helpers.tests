@@ -23,5 +23,9 @@ pub fn flow_of(world: World) -> FlowGraph {
 pub fn walks_of(plan: Plan) -> List<Text> { plan.walks.map(walk => walk.steps.join("")) }
 
 pub fn options_of(world: World) -> Options {
-  Options { impossible: world.impossible.map(steps), already_run: world.already_run.map(steps) }
+  Options {
+    impossible: world.impossible.map(steps),
+    already_run: world.already_run.map(steps),
+    times: world.times,
+  }
 }

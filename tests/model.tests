@@ -10,6 +10,7 @@ pub data World {
   finishes: Text,
   impossible: List<Text> = [],
   already_run: List<Text> = [],
+  times: List<(Text, Int)> = [],
 }
 
 // Makes a graph that may have self-loops, dead ends and parts that no start leads to.
@@ -63,6 +64,20 @@ pub fn World.add_already_run(edit self, edit rng: random.Rng) {
 
     if @is_allowed_walk(walk) { @already_run.push(walk) }
   }
+}
+
+// Gives most of the nodes a time, which may be tiny or huge.
+pub fn World.add_times(edit self, edit rng: random.Rng) {
+  most = [1, 3, 10, 1_000_000][rng.below(4)]
+  for node in @nodes {
+    if rng.below(4) > 0 { @times.push((node, 1 + rng.below(most))) }
+  }
+
+  rng.shuffle(edit @times)
+}
+
+pub fn World.time_of(self, walk: Str) -> Int {
+  walk.char_list().sum(node => @times.first_where(entry => entry.0 == "{node}")?.1 else 1)
 }
 
 // A graph, with some impossible sequences and some walks that have been run.
