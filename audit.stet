@@ -22,24 +22,43 @@ spec fn FlowGraph.is_uncoverable(self, path: [Text], impossible: [Steps]) -> Boo
   every steps: Steps { not (@allows(steps, impossible) and contains(steps, path)) }
 }
 
+// Whether no allowed walk that contains the path takes less than some time.
+spec fn FlowGraph.takes_at_least(self, path: [Text], time: Int, options: Options) -> Bool {
+  opaque
+  every steps: Steps {
+    if @allows(steps, options.impossible) and contains(steps, path) {
+      options.time_of(steps) >= time
+    }
+  }
+}
+
+spec fn FlowGraph.is_blocked(self, path: [Text], reason: Obstacle, options: Options) -> Bool {
+  if reason is :too_long(needs) {
+    not options.has_time_for(needs) and @takes_at_least(path, needs, options)
+  } else {
+    @is_uncoverable(path, options.impossible)
+  }
+}
+
 spec fn FlowGraph.rightly_gives_up(
   self,
   uncoverable: [Uncoverable],
   requirements: [Steps],
-  impossible: [Steps],
+  options: Options,
 ) -> Bool {
   uncoverable.all_distinct(blocked => blocked.requirement) and every blocked in uncoverable {
     blocked.requirement < requirements.size
-      and @is_uncoverable(requirements[blocked.requirement], impossible)
+      and @is_blocked(requirements[blocked.requirement], blocked.reason, options)
   }
 }
 
 // Whether the impossible sequences are paths, the walks that were run are allowed ones, and the
-// times make sense.
+// times and their limit make sense.
 spec fn FlowGraph.accepts(self, options: Options) -> Bool {
   (every sequence in options.impossible { @is_path(sequence) })
     and every steps in options.already_run { @is_walk(steps) and avoids(steps, options.impossible) }
     and @accepts_times(options.times)
+    and options.has_time_for(1)
 }
 
 // Whether the plan's `already_run` is just the submitted walks, in their order.
@@ -62,13 +81,22 @@ spec fn Walk.has_exact_covers(self, requirements: [Steps]) -> Bool {
   survey.are_covers(@covers, @steps, requirements)
 }
 
-// Whether each path that was asked for, and that some allowed walk contains, is in a new walk or a
-// submitted one.
+// Whether some allowed walk that's within the time limit contains the path.
+spec fn FlowGraph.can_cover(self, path: [Text], options: Options) -> Bool {
+  opaque
+  any steps: Steps {
+    @allows(steps, options.impossible)
+      and contains(steps, path)
+      and options.has_time_for(options.time_of(steps))
+  }
+}
+
+// Whether each path that was asked for, and that can be covered, is in a new walk or a submitted
+// one.
 spec fn FlowGraph.misses_nothing(self, plan: Plan, options: Options) -> Bool {
   opaque
   every path: Steps {
-    if (any criterion in options.cover { @meets(criterion, path) })
-        and not @is_uncoverable(path, options.impossible) {
+    if (any criterion in options.cover { @meets(criterion, path) }) and @can_cover(path, options) {
       (any walk in plan.walks { contains(walk.steps, path) })
         or any steps in options.already_run { contains(steps, path) }
     }
@@ -91,15 +119,19 @@ spec fn Plan.accounts_for_all(self) -> Bool {
   }
 }
 
-fn FlowGraph.passes_audit(self, plan: Plan, impossible: [Steps]) -> Bool {
+fn FlowGraph.passes_audit(self, plan: Plan, options: Options) -> Bool {
   claim result
-    == ((every walk in plan.walks { @is_walk(walk.steps) and avoids(walk.steps, impossible) })
+    == ((every walk in plan.walks {
+      @is_walk(walk.steps) and avoids(walk.steps, options.impossible)
+    })
+      and (every walk in plan.walks { options.has_time_for(walk.time) })
       and (every walk in plan.walks { walk.is_truthful(plan.requirements) })
       and (every walk in plan.already_run { walk.is_truthful(plan.requirements) })
       and plan.accounts_for_all())
 
-  banned = Bans.new(impossible)
+  banned = Bans.new(options.impossible)
   plan.walks.all(walk => @flaw_in_walk(walk.steps, banned) is none)
+    and not plan.walks.any(walk => options.time_limit is some(limit) and walk.time > limit)
     and plan.walks.all(walk => covers_are_real(walk, plan.requirements))
     and plan.already_run.all(walk => covers_are_real(walk, plan.requirements))
     and is_fully_accounted(plan)

@@ -16,6 +16,9 @@ pub data Options {
 
   // How long a visit to each node takes, from 1 to 1,000,000 in any unit. Other nodes take 1.
   times: List<(Text, Int)> = [],
+
+  // The longest time that a new walk may take, from 1 up.
+  time_limit: Int? = none,
 }
 
 // Its other fields refer to a requirement by its index in `requirements`.
@@ -41,6 +44,7 @@ pub type BadOptions =
   | impossible(index: Size, flaw: Flaw)
   | already_run(index: Size, flaw: Flaw)
   | times(index: Size, flaw: TimeFlaw)
+  | time_limit(Int)
 
 pub type Flaw =
   | empty
@@ -56,6 +60,7 @@ BadOptions is Shown {
       :impossible(index, flaw) => "impossible[{index}] {flaw}"
       :already_run(index, flaw) => "already_run[{index}] {flaw}"
       :times(index, flaw) => "times[{index}] {flaw}"
+      :time_limit(limit) => "time_limit is {limit}, which is below 1"
     }
   }
 }
@@ -95,10 +100,14 @@ pub fn FlowGraph.plan(self, options: Options = Options {}) -> Plan fails BadOpti
     every walk in result.walks + result.already_run { walk.time == options.time_of(walk.steps) }
   }
 
+  claim if succeeds {
+    every walk in result.walks { options.has_time_for(options.time_of(walk.steps)) }
+  }
+
   claim if succeeds { @is_exact_list(result.requirements, options.cover) }
   claim if succeeds { result.reports(options.already_run) }
   claim if succeeds {
-    @rightly_gives_up(result.uncoverable, result.requirements, options.impossible)
+    @rightly_gives_up(result.uncoverable, result.requirements, options)
   }
 
   claim if succeeds { result.accounts_for_all() }
@@ -106,7 +115,8 @@ pub fn FlowGraph.plan(self, options: Options = Options {}) -> Plan fails BadOpti
     every index in 0..result.walks.size { is_needed(index, result.walks, result.already_run) }
   }
 
-  // A tester who runs the plan misses nothing that an allowed walk could have exercised.
+  // A tester who runs the plan misses nothing that an allowed walk within their time limit could
+  // have exercised.
   claim if succeeds { @misses_nothing(result, options) }
 
   // Dropping a walk would lose coverage, going by the walks' steps and not by their `covers`.
@@ -117,7 +127,7 @@ pub fn FlowGraph.plan(self, options: Options = Options {}) -> Plan fails BadOpti
   @check_options(options)
   var plan = @draft(options)
   plan.walks = without_spares(plan.walks, plan.already_run)
-  if not @passes_audit(plan, options.impossible) { panic("the plan failed its audit") }
+  if not @passes_audit(plan, options) { panic("the plan failed its audit") }
   proof needed_by_steps(plan, options.already_run)
   proof nothing_is_missed(self, plan, options)
   plan
@@ -129,7 +139,7 @@ fn FlowGraph.draft(self, options: Options) -> Plan {
   claim if succeeds { @is_exact_list(result.requirements, options.cover) }
   claim if succeeds { result.reports(options.already_run) }
   claim if succeeds {
-    @rightly_gives_up(result.uncoverable, result.requirements, options.impossible)
+    @rightly_gives_up(result.uncoverable, result.requirements, options)
   }
 
   claim if succeeds {
@@ -146,16 +156,25 @@ fn FlowGraph.draft(self, options: Options) -> Plan {
   already_run = options.already_run.map(
     steps => @described(@numbered(steps), course, requirements, names, tracker)
   )
-  uncoverable = @uncoverable(course, requirements, names, tracker, proof_only(options.impossible))
   var is_open = List.filled(requirements.size, true)
-  for blocked in uncoverable { is_open[blocked.requirement] = false }
   for walk in already_run {
     for cover in walk.covers { is_open[cover.requirement] = false }
   }
 
+  uncoverable = @uncoverable(course, requirements, names, tracker, is_open, options)
+  for blocked in uncoverable { is_open[blocked.requirement] = false }
+
   goals = survey.goals(requirements, is_open, tracker)
-  walks =
+  var walks =
     tour.walks(course, goals).map(path => @described(path, course, requirements, names, tracker))
+
+  // A spare walk won't be in the plan, so it doesn't matter whether it fits.
+  if options.time_limit is some(limit)
+      and without_spares(walks, already_run).any(walk => walk.time > limit) {
+    walks = tour.walks_within(course, goals, limit)
+      .map(path => @described(path, course, requirements, names, tracker))
+  }
+
   listed = @listed(requirements, proof_only(options.cover))
   proof only_spelling(self, requirements, listed, names)
   Plan { requirements: listed, walks, already_run, uncoverable }
@@ -178,6 +197,7 @@ fn FlowGraph.check_options(self, options: Options) fails BadOptions {
   }
 
   @check_times(options.times)
+  if options.time_limit is some(limit) and limit < 1 { fail :time_limit(limit) }
 }
 
 fn FlowGraph.flaw_in_walk(self, steps: [Text], banned: Bans) -> Flaw? {
@@ -213,27 +233,38 @@ fn FlowGraph.course(self, options: Options) -> Course {
   }
 }
 
+// `is_open` is false for the requirements that a submitted walk covers.
 fn FlowGraph.uncoverable(
   self,
   course: Course,
   requirements: [NodePath],
   listed: ProofOnly<List<Steps>>,
   tracker: Tracker,
-  impossible: ProofOnly<List<Steps>>,
+  is_open: [Bool],
+  options: Options,
 ) -> List<Uncoverable> {
-  proved require @spells_all(requirements, listed) and @is_course(course, impossible)
+  proved require @spells_all(requirements, listed) and @is_course(course, options.impossible)
   proved require tracker.tracks(course, requirements)
-  claim @rightly_gives_up(result, listed, impossible)
+  claim @rightly_gives_up(result, listed, options)
+
+  var obstacles = survey.obstacles(course, requirements, tracker)
+  if options.time_limit is some(limit) {
+    for requirement, least in survey.least_times(course, requirements, tracker) {
+      if is_open[requirement] and least is some(needs) and needs > limit {
+        obstacles[requirement] = :too_long(needs)
+      }
+    }
+  }
 
   var found = List<Uncoverable>()
-  for requirement, obstacle in survey.obstacles(course, requirements, tracker) {
+  for requirement, obstacle in obstacles {
     invariant every blocked in found { blocked.requirement < requirement }
 
     reason = obstacle else continue
     proof uncoverable_by_name(
       self,
       course,
-      impossible,
+      options.impossible,
       requirements[requirement],
       listed[requirement],
     )

@@ -7,7 +7,7 @@ type Spoiler = no_start | no_finish | false_edge | wrong_place | unknown_cover |
 test "the audit refuses a spoiled plan" {
   graph = short_loop()
   var plan = graph.plan(Options { cover: [:edges] })
-  expect graph.passes_audit(plan, [])
+  expect graph.passes_audit(plan, Options {})
 
   match each(Spoiler.all) {
     :no_start => plan.walks.push(Walk { steps: ["f"], covers: [], time: 1 })
@@ -19,11 +19,17 @@ test "the audit refuses a spoiled plan" {
     :both => plan.uncoverable.push(Uncoverable { requirement: 0, reason: :no_way_from_a_start })
   }
 
-  expect not graph.passes_audit(plan, [])
+  expect not graph.passes_audit(plan, Options {})
 }
 
 test "the audit refuses a walk with an impossible sequence anywhere in it" {
   plan = short_loop().plan(Options { cover: [:edges] })
   sequence: Steps = each(["s", "s"], ["s", "f"], ["f"], ["s", "s", "f"])
-  expect not short_loop().passes_audit(plan, [sequence])
+  expect not short_loop().passes_audit(plan, Options { impossible: [sequence] })
+}
+
+test "the audit refuses a new walk that's over the time limit" {
+  plan = short_loop().plan(Options { cover: [:edges] })
+  expect short_loop().passes_audit(plan, Options { time_limit: 3 })
+  expect not short_loop().passes_audit(plan, Options { time_limit: 2 })
 }

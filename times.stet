@@ -28,6 +28,10 @@ spec fn Options.time_at(self, name: Text) -> Int {
 
 spec fn Options.time_of(self, steps: [Text]) -> Int { steps.sum(name => @time_at(name)) }
 
+spec fn Options.has_time_for(self, time: Int) -> Bool {
+  if @time_limit is some(limit) { time <= limit } else { true }
+}
+
 // Whether each time is for a node and in range, and no node has two different ones.
 spec fn FlowGraph.accepts_times(self, times: [(Text, Int)]) -> Bool {
   every entry in times {

@@ -5,7 +5,11 @@ import ./sequences { contains, is_at, is_first_at }
 import ./tracker { Course, Tracker, completes_at, is_completed_somewhere }
 
 // Why no walk can cover a requirement. If several apply, it's the first of them.
-pub type Obstacle = has_impossible_sequence | no_way_from_a_start | no_way_to_a_finish
+pub type Obstacle =
+  | has_impossible_sequence
+  | no_way_from_a_start
+  | no_way_to_a_finish
+  | too_long(needs: Int)  // The least time of any allowed walk that contains it.
 
 Obstacle is Shown {
   fn text(self) -> Text {
@@ -13,6 +17,7 @@ Obstacle is Shown {
       :has_impossible_sequence => "it contains an impossible sequence"
       :no_way_from_a_start => "no allowed walk from a start gets through it"
       :no_way_to_a_finish => "no allowed walk gets from it to a finish"
+      :too_long(needs) => "the quickest walk through it takes {needs}"
     }
   }
 }
@@ -22,7 +27,7 @@ pub spec fn is_uncoverable(course: Course, path: [Int]) -> Bool {
   every walk: NodePath { not (course.allows(walk) and contains(walk, path)) }
 }
 
-// Returns each requirement's obstacle, if it has one.
+// Returns each requirement's obstacle, if it has one when there's no time limit.
 pub fn obstacles(course: Course, requirements: [NodePath], tracker: Tracker) -> List<Obstacle?> {
   proved require tracker.tracks(course, requirements)
   claim result.size == requirements.size
@@ -68,6 +73,18 @@ fn flag_all(edit flags: List<Bool>, numbers: [Int]) {
   claim every number, flag in flags { flag == (old flags[number] or numbers.has(number)) }
 
   for number in numbers { flags[number] = true }
+}
+
+// Returns the least time of the allowed walks that contain each requirement, if there are any.
+pub fn least_times(course: Course, requirements: [NodePath], tracker: Tracker) -> List<Int?> {
+  timing = tracker.timing(course)
+  var least: List<Int?> = List.filled(requirements.size, none)
+  for state in 0..tracker.state_count() {
+    time = timing.through(state) else continue
+    for number in tracker.matches(state) { least[number] = min(time, least[number] else time) }
+  }
+
+  least
 }
 
 // Returns the open requirements that aren't part of another open one. Walks that cover these cover

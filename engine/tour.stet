@@ -1,11 +1,13 @@
 // Builds walks that cover a list of goals. It takes their outlines, and wherever one tours a
 // region, keeps going to the nearest goal there that's still uncovered.
 
-import graph { Components, Graph, Search, Step }
+part packing
+
+import graph { Components, Graph, Search, ShortestPaths, Step }
 import ./compass { Compass }
 import ./links { NodePath }
 import ./outline { Stop }
-import ./tracker { Course, Maze, Tracker }
+import ./tracker { Course, Maze, Timing, Tracker }
 
 // Every goal has to be coverable, and none may be part of another.
 pub fn walks(course: Course, goals: [NodePath]) -> List<NodePath> {
@@ -39,8 +41,12 @@ pub fn walks(course: Course, goals: [NodePath]) -> List<NodePath> {
       states.append(way_out(maze, compass.moves, edit search, states[states.size - 1], u32(exit)))
     }
 
-    states.filter(state => state < maze.first_junction).map(state => tracker.node_of(state))
+    nodes_of(states, tracker)
   })
+}
+
+fn nodes_of(states: [Int], tracker: Tracker) -> NodePath {
+  states.filter(state => state < tracker.state_count()).map(state => tracker.node_of(state))
 }
 
 // The moves that stay in their region.

@@ -5,9 +5,9 @@
 // next path could use. So a short route between two states joins two paths by their overlap, and a
 // route that keeps out of the banned states avoids every impossible sequence.
 
-part maze
+part maze, timing
 
-import graph { Graph }
+import graph { Graph, Network, ShortestPaths }
 import ./endings { ends_with, is_longest }
 import ./links { Links, NodePath }
 import ./marks { Marks, Subject }

@@ -85,14 +85,14 @@ proof fn needed_by_steps(plan: Plan, submitted: [Steps]) {
 
 proof fn nothing_is_missed(graph: FlowGraph, plan: Plan, options: Options) {
   require graph.is_exact_list(plan.requirements, options.cover)
-  require graph.rightly_gives_up(plan.uncoverable, plan.requirements, options.impossible)
+  require graph.rightly_gives_up(plan.uncoverable, plan.requirements, options)
   require plan.accounts_for_all(), plan.reports(options.already_run)
   require every walk in plan.walks { walk.is_truthful(plan.requirements) }
   require every walk in plan.already_run { walk.is_truthful(plan.requirements) }
   claim graph.misses_nothing(plan, options)
 
   prove every path in plan.requirements {
-    graph.is_uncoverable(path, options.impossible)
+    not graph.can_cover(path, options)
       or (any walk in plan.walks { contains(walk.steps, path) })
       or any steps in options.already_run { contains(steps, path) }
   }

@@ -180,6 +180,27 @@ pub fn World.reach(self, path: Str) -> Reach {
   reach
 }
 
+// Returns the least time of any allowed walk that contains the path. It tries every walk, quickest
+// first, and remembers only as many of its last nodes as could still matter.
+pub fn World.least_time(self, path: Str) -> Int? {
+  memory = max(path.size, @impossible.map(sequence => sequence.size).max() else 0)
+  var seen = Set<(Text, Bool)>()
+  var pending = @starts.char_list().map(start => (@time_of("{start}"), "{start}", false))
+  while pending.find_min_by(walk => walk.0) is some(quickest) {
+    (time, tail, had_path) = pending.swap_remove(quickest)
+    has_path = had_path or tail.ends_with(path)
+    if not @is_possible(tail) or not seen.add((tail, has_path)) { continue }
+    if has_path and @finishes.contains(tail.last_bytes(1)) { return time }
+    for longer in @one_step_longer(tail) {
+      pending.push(
+        (time + @time_of(longer.last_bytes(1)), copy longer.last_bytes(memory), has_path)
+      )
+    }
+  }
+
+  none
+}
+
 pub fn World.is_allowed_walk(self, walk: Str) -> Bool {
   for at in 1..walk.size {
     if not @edges.has(walk[at - 1..at + 1]) { return false }

@@ -1,5 +1,5 @@
 import random
-import testwalks { Options, Plan }
+import testwalks { Options, Plan, TooManyPaths }
 import ./helpers { flow, flow_of, options_of, sequences, walks_of }
 import ./model
 
@@ -37,11 +37,30 @@ test "a refusal says which time and why" {
     == "times[2] gives \"a\" a time of 3, but it was already given 1"
 }
 
-test "the sequences are refused first, and then the times in order" {
+test "a limit has to be at least 1" {
+  limit = each(0, -1, Int.min_value())
+  expect ring_plan(Options { time_limit: limit }) fails :time_limit(_)
+  expect refusal(Options { time_limit: limit }) == "time_limit is {limit}, which is below 1"
+}
+
+test "a huge limit changes nothing, and the search limit is met as before" {
+  options = Options {
+    times: [("a", 2), ("a", 2)],
+    time_limit: each(1_000_000_000_000, Int.max_value()),
+  }
+
+  plan = ring_plan(Options { ..options, search_limit: 9 })
+  expect walks_of(plan) == ["abcabc"] and plan.walks[0].time == 8
+  expect ring_plan(Options { ..options, search_limit: 8 }) fails TooManyPaths { .. }
+}
+
+test "the sequences are refused first, then the times in order, and then the limit" {
   times: List<(Text, Int)> = [("a", 2), ("a", 3), ("b", 0), ("z", 1)]
   expect ring_plan(Options { times, impossible: sequences("ac") }) fails :impossible(0, _)
   expect ring_plan(Options { times, already_run: sequences("ab") }) fails :already_run(0, _)
   expect ring_plan(Options { times, search_limit: 0 }) fails :times(1, _)
+  expect ring_plan(Options { times, time_limit: 0 }) fails :times(1, _)
+  expect ring_plan(Options { time_limit: 0, search_limit: 0 }) fails :time_limit(0)
 }
 
 test "times change no walk, and each walk reports the model's time" (seed: u64) {

@@ -1,0 +1,28 @@
+// Finds the quickest way to each of the maze's states, and from each to the end.
+
+part of tracker
+
+// The routes in `to_end` are given backwards. A route's cost includes the states at both its ends.
+pub data Timing { times: List<u32>, from_begin: ShortestPaths, to_end: ShortestPaths }
+
+pub fn Tracker.timing(self, course: Course) -> Timing {
+  begin = @begin()
+  times = List.filled_by(begin + 2, state => {
+    if state < @state_count() { course.times[@node_of(state)] } else { 0 }
+  })
+
+  var edges = @allowed_moves(course)
+  from_begin = quickest_routes(edges, begin, times)
+  turn_round(edit edges)
+  Timing { times, from_begin, to_end: quickest_routes(edges, begin + 1, times) }
+}
+
+// The time of the quickest allowed walk through a state, if there's one.
+pub fn Timing.through(self, state: Int) -> Int? {
+  (try @from_begin.cost(state)) + (try @to_end.cost(state)) - @times[state]
+}
+
+fn quickest_routes(edges: [(Int, Int)], start: Int, times: [u32]) -> ShortestPaths {
+  network = Network.from_edges(times.size, edges) else panic("it's the same size as the maze")
+  network.shortest_paths([start], edges.map(edge => times[edge.1]))
+}

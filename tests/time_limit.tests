@@ -1,0 +1,130 @@
+import random
+import testwalks { Criterion, Obstacle, Options, Plan }
+import ./helpers { flow, flow_of, options_of, sequences, walks_of, words_of }
+import ./model { World }
+
+// README.md's shop, with home, item, cart and paid.
+fn small_shop(cover: Criterion, time_limit: Int?, already_run: Str = "") -> Plan {
+  flow("hi hc ic ci cp", "h", "p").plan(Options {
+    cover: [cover],
+    impossible: sequences("hcp"),
+    already_run: sequences(already_run),
+    time_limit,
+  })
+}
+
+fn timed_walks(plan: Plan) -> Text {
+  plan.walks.map(walk => "{walk.steps.join("")}={walk.time}").sorted().join(" ")
+}
+
+fn blocked(plan: Plan) -> List<(Text, Obstacle)> {
+  plan.uncoverable.map(each => (plan.requirements[each.requirement].join(""), each.reason))
+}
+
+test "a walk may take exactly the limit, and what needs more is too long" {
+  five = small_shop(:edge_pairs, 5)
+  expect timed_walks(five) == "hcicp=5 hicp=4"
+  expect blocked(five) == [("hcp", :has_impossible_sequence), ("ici", :too_long(6))]
+
+  six = small_shop(:edge_pairs, 6)
+  expect timed_walks(six) == "hcicp=5 hicicp=6"
+  expect blocked(six) == [("hcp", :has_impossible_sequence)]
+  expect small_shop(:edge_pairs, 7) == small_shop(:edge_pairs, none)
+}
+
+test "the time that's needed counts the way round an impossible sequence" {
+  plan = small_shop(:edges, 4)
+  expect timed_walks(plan) == "hicp=4"
+  expect blocked(plan) == [("hc", :too_long(5)), ("ci", :too_long(5))]
+}
+
+test "a submitted walk may be over the limit, and what it covers isn't too long" {
+  plan = small_shop(:edge_pairs, 4, already_run: "hcicicp")
+  expect plan.already_run.map(walk => walk.time) == [7]
+  expect timed_walks(plan) == "hicp=4"
+  expect blocked(plan) == [("hcp", :has_impossible_sequence)]
+}
+
+test "the quickest walk needn't have the fewest steps" {
+  graph = flow("sw wm sa ab bm mf", "s", "f")
+  options = Options { cover: [:edges], times: [("w", 10)] }
+  plan = graph.plan(Options { ..options, time_limit: 5 })
+  expect timed_walks(plan) == "sabmf=5"
+  expect blocked(plan) == [("sw", :too_long(13)), ("wm", :too_long(13))]
+  expect "{plan.uncoverable[0].reason}" == "the quickest walk through it takes 13"
+  expect timed_walks(graph.plan(options)) == "sabmf=5 swmf=13"
+}
+
+test "what fits is covered though it's part of what doesn't, and the other reasons come first" {
+  graph = flow("xs sf sd", "xs", "f")
+  two = graph.plan(Options { time_limit: 2 })
+  expect timed_walks(two) == "sf=2"
+  expect blocked(two) == [
+    ("xs", :too_long(3)),
+    ("sd", :no_way_to_a_finish),
+    ("xsf", :too_long(3)),
+    ("xsd", :no_way_to_a_finish),
+  ]
+
+  one = graph.plan(Options { time_limit: 1 })
+  expect one.walks.is_empty()
+  expect blocked(one) == blocked(two)[..1] + [("sf", :too_long(2))] + blocked(two)[1..]
+}
+
+data Job { world: World, options: Options, unlimited: Plan }
+
+// The limit is at most just over the longest walk's time, and is often just what some path needs.
+fn random_job(seed: u64) -> Job {
+  var rng = random.new(seed), world = model.random_world(edit rng, 6)
+  world.add_lone_nodes(edit rng)
+  world.add_impossible(edit rng)
+  world.add_already_run(edit rng)
+  world.add_times(edit rng)
+  var cover = Criterion.all.filter(_ => rng.below(2) == 0)
+  if cover.is_empty() { cover = [:edges] }
+  options = Options { ..options_of(world), cover }
+  unlimited = flow_of(world).plan(options)
+  longest = unlimited.walks.map(walk => walk.time).max() else 1
+  needs = words_of(unlimited.requirements).filter_map(path => world.least_time(path))
+  near = [longest, 1 + rng.below(longest), rng.choice(needs) else 1][rng.below(3)]
+  time_limit = max(1, near + rng.below(3) - 1)
+  Job { world, options: Options { ..options, time_limit }, unlimited }
+}
+
+test "a limited plan covers what fits, and gives the model's least time for the rest" (seed: u64) {
+  Job { world, options, unlimited } = random_job(seed)
+  limit = options.time_limit else panic("each job has one")
+  plan = flow_of(world).plan(options)
+  expect plan.requirements == unlimited.requirements and plan.already_run == unlimited.already_run
+  for walk in walks_of(plan) {
+    expect world.is_allowed_walk(walk) and world.time_of(walk) <= limit
+  }
+
+  var expected = List<(Text, Obstacle)>()
+  for path in words_of(plan.requirements) {
+    if world.already_run.any(walk => walk.contains(path)) { continue }
+    match world.least_time(path) {
+      none => expected.extend(blocked(unlimited).filter(each => each.0 == path))
+      some(needs) if needs > limit => expected.push((path, :too_long(needs)))
+      some(_) => expect walks_of(plan).any(walk => walk.contains(path))
+    }
+  }
+
+  expect blocked(plan) == expected
+}
+
+test "no walk of a limited plan can be dropped" (seed: u64) {
+  Job { world, options, .. } = random_job(seed)
+  plan = flow_of(world).plan(options)
+  walks = walks_of(plan) + world.already_run
+  for walk in walks_of(plan) {
+    expect words_of(plan.requirements)
+      .any(path => walks.filter(each => each.contains(path)) == [walk])
+  }
+}
+
+test "if the plan without a limit fits, it's the plan" (seed: u64) {
+  Job { world, options, unlimited } = random_job(seed)
+  time_limit = unlimited.walks.map(walk => walk.time).max() else 1
+  expect flow_of(world).plan(Options { ..options, time_limit }) == unlimited
+}
