@@ -1,4 +1,8 @@
 // Builds walks that cover a list of goals, within a time limit.
+//
+// A walk begins as the quickest one through an uncovered goal, which is its *seed*. It then grows
+// at both ends, by the nearest goal that leaves time to get to a start or a finish, until none
+// does.
 
 part of tour
 
@@ -12,9 +16,24 @@ pub fn walks_within(course: Course, goals: [NodePath], limit: Int) -> List<NodeP
   timing = tracker.timing(course)
   regions = maze.moves.strongly_connected_components()
   var checklist = Checklist.new(tracker, maze, regions, goals.size), found = List<NodePath>()
-  for seed in seeds(checklist, timing, limit) {
+  var front = Side.new(maze.moves.reversed(), regions, timing.times, timing.from_begin)
+  var back = Side.new(maze.moves, regions, timing.times, timing.to_end)
+  for (seed, time) in seeds(checklist, timing, limit) {
     if not checklist.is_wanted(seed) { continue }
-    states = route_to(timing.from_begin, seed) + route_to(timing.to_end, seed).reversed()[1..]
+    checklist.visit(seed)
+    front.states = [seed]
+    back.states = [seed]
+    var spare = limit - time
+    loop {
+      // A walk can't come back to a region, so it takes what it can there before it leaves.
+      spare = back.grow(:same_region, spare, edit checklist)
+        else front.grow(:same_region, spare, edit checklist)
+        else back.grow(:anywhere, spare, edit checklist)
+        else front.grow(:anywhere, spare, edit checklist)
+        else break
+    }
+
+    states = front.completed().reversed() + back.completed()[1..]
     for state in states { checklist.visit(state) }
     found.push(nodes_of(states, tracker))
   }
@@ -22,21 +41,58 @@ pub fn walks_within(course: Course, goals: [NodePath], limit: Int) -> List<NodeP
   found
 }
 
-// Returns the states that complete a goal and fit the limit, from the slowest to the quickest. The
-// slow ones leave the least room, so they're the hardest to add to another's walk.
-fn seeds(checklist: Checklist, timing: Timing, limit: Int) -> List<Int> {
+// Returns the states that complete a goal and fit the limit, each with its quickest walk's time.
+// The slowest come first, since they're the hardest to add to another's walk.
+fn seeds(checklist: Checklist, timing: Timing, limit: Int) -> List<(Int, Int)> {
   var found = List<(Int, Int)>()
   for state in 0..timing.times.size {
     if checklist.is_wanted(state) and timing.through(state) is some(time) and time <= limit {
-      found.push((time, state))
+      found.push((state, time))
     }
   }
 
-  found.sort_by_int(seed => -seed.0)
-  found.map(seed => seed.1)
+  found.sort_by_int(seed => -seed.1)
+  found
 }
 
-fn route_to(routes: ShortestPaths, state: Int) -> List<Int> {
-  route = routes.path(state) else panic("a walk only goes through usable states")
-  route.nodes.map(node => Int(node))
+// One half of the walk that's being built. The half before the seed is built backwards.
+type Side {
+  states: List<Int> = [],  // From the seed to the latest goal.
+  times: List<u32>,
+  ways_out: ShortestPaths,  // The quickest route to each state, from this side's end of the maze.
+  same_region: Scout,
+  anywhere: Scout,
+}
+
+type Range = same_region | anywhere
+
+fn Side.new(moves: Graph, regions: Components, times: [u32], ways_out: ShortestPaths) -> Side {
+  Side {
+    times,
+    ways_out,
+    same_region: Scout.new(inside(moves, regions), times, state => ways_out.cost(state)),
+    anywhere: Scout.new(moves, times, state => ways_out.cost(state)),
+  }
+}
+
+fn Side.tip(self) -> Int { @states[@states.size - 1] }
+
+fn Side.time_to_end(self) -> Int { @ways_out.cost(@tip()) else panic("the tip is usable") }
+
+// Goes on to the nearest goal that adds no more than `spare` to the walk's time, and returns the
+// time that's then spare. It returns none if there's no such goal.
+fn Side.grow(edit self, range: Range, spare: Int, edit checklist: Checklist) -> Int? {
+  from = @tip()
+  budget = spare + @time_to_end()
+  edit scout = if range is :same_region { @same_region } else { @anywhere }
+  route = try scout.route(from, budget, state => checklist.is_wanted(state))
+  @states.extend(route[1..])
+  checklist.visit(@tip())
+  budget - route[..route.size - 1].sum(state => Int(@times[state])) - @time_to_end()
+}
+
+// Returns the states from the seed to this side's end of the maze.
+fn Side.completed(self) -> List<Int> {
+  way_out = @ways_out.path(@tip()) else panic("the tip is usable")
+  @states + way_out.nodes.reversed()[1..].map(state => Int(state))
 }

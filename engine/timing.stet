@@ -24,5 +24,7 @@ pub fn Timing.through(self, state: Int) -> Int? {
 
 fn quickest_routes(edges: [(Int, Int)], start: Int, times: [u32]) -> ShortestPaths {
   network = Network.from_edges(times.size, edges) else panic("it's the same size as the maze")
+
+  // allow(slow-guard): the list that it checks has one start.
   network.shortest_paths([start], edges.map(edge => times[edge.1]))
 }

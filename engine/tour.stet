@@ -7,6 +7,7 @@ import graph { Components, Graph, Search, ShortestPaths, Step }
 import ./compass { Compass }
 import ./links { NodePath }
 import ./outline { Stop }
+import ./scout { Scout }
 import ./tracker { Course, Maze, Timing, Tracker }
 
 // Every goal has to be coverable, and none may be part of another.

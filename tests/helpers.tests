@@ -29,3 +29,15 @@ pub fn options_of(world: World) -> Options {
     times: world.times,
   }
 }
+
+// Walks that cover these cover the rest of the paths too.
+pub fn outermost(paths: [Text]) -> List<Text> {
+  paths.filter(path => not paths.any(other => other != path and other.contains(path)))
+}
+
+// Whether an impossible sequence has one of the goals, and more both before and after it.
+pub fn has_goal_inside_impossible(world: World, goals: [Text]) -> Bool {
+  world.impossible.any(sequence => {
+    sequence.size > 2 and goals.any(goal => sequence[1..sequence.size - 1].contains(goal))
+  })
+}

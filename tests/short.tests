@@ -1,5 +1,7 @@
 import testwalks { Criterion, Options, Plan }
-import ./helpers { flow, flow_of, options_of, sequences, walks_of, words_of }
+import ./helpers {
+  flow, flow_of, has_goal_inside_impossible, options_of, outermost, sequences, walks_of, words_of,
+}
 import ./model { World }
 
 // The requirements that the new walks have to cover.
@@ -14,18 +16,6 @@ fn open_paths(world: World, plan: Plan) -> List<Text> {
 test "a walk that another makes spare is dropped" {
   options = Options { cover: [:edges], impossible: sequences("bb aabb") }
   expect walks_of(flow("aa ab bb", "a", "b").plan(options)) == ["aab"]
-}
-
-// Walks that cover these cover the rest of the paths too.
-fn outermost(paths: [Text]) -> List<Text> {
-  paths.filter(path => not paths.any(other => other != path and other.contains(path)))
-}
-
-// Whether an impossible sequence has one of the goals, and more both before and after it.
-fn has_goal_inside_impossible(world: World, goals: [Text]) -> Bool {
-  world.impossible.any(sequence => {
-    sequence.size > 2 and goals.any(goal => sequence[1..sequence.size - 1].contains(goal))
-  })
 }
 
 // The model takes time that's exponential in the number of paths.

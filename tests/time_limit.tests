@@ -1,6 +1,8 @@
 import random
-import testwalks { Criterion, Obstacle, Options, Plan }
-import ./helpers { flow, flow_of, options_of, sequences, walks_of, words_of }
+import testwalks { Criterion, FlowGraph, Obstacle, Options, Plan }
+import ./helpers {
+  flow, flow_of, has_goal_inside_impossible, options_of, outermost, sequences, walks_of, words_of,
+}
 import ./model { World }
 
 // README.md's shop, with home, item, cart and paid.
@@ -71,6 +73,62 @@ test "what fits is covered though it's part of what doesn't, and the other reaso
   expect blocked(one) == blocked(two)[..1] + [("sf", :too_long(2))] + blocked(two)[1..]
 }
 
+const shop_links = """
+  home search item cart login
+  login home forgot login
+  forgot login
+  search search item home
+  item cart search reviews
+  reviews item
+  cart item address home
+  address shipping cart
+  shipping payment address
+  payment review declined shipping
+  declined payment cancelled
+  review done cart
+  """
+
+// Each line of the links has a screen, and then those that it leads to.
+fn large_shop(time_limit: Int?) -> Plan {
+  edges = shop_links.lines().flat_map(line => {
+    names = line.words().map(name => "{name}")
+    names[1..].map(to => (copy names[0], copy to))
+  })
+
+  FlowGraph.new(edges, ["home"], ["done", "cancelled"])
+    .plan(Options { impossible: [["home", "cart", "address"]], time_limit })
+}
+
+fn too_long(plan: Plan) -> List<(Int, Text)> {
+  plan.uncoverable.filter_map(each => {
+    :too_long(needs) = each.reason else return none
+    (needs, plan.requirements[each.requirement].join(">"))
+  })
+}
+
+test "a shop of 14 screens takes few walks of 30 steps" {
+  plan = large_shop(30)
+  expect too_long(plan).is_empty() and plan.walks.size <= 27
+  expect plan.walks.all(walk => walk.steps.size <= 30)
+}
+
+test "nine of that shop's requirements need more than 20 steps" {
+  expect too_long(large_shop(20)).size == 9
+  expect too_long(large_shop(20)).max()
+    == (25, "declined>payment>shipping>address>cart>item>search>home>login>forgot")
+}
+
+test "a limit that the longest walk only just breaks costs no more walks in that shop" {
+  expect large_shop(none).walks.map(walk => walk.time).max() == 359
+  expect large_shop(358).walks.size == large_shop(none).walks.size
+}
+
+test "a walk that has to take some way in or out is filled before it leaves the loop" {
+  graph = flow("xh yh ha ah hb bh hc ch hd dh hf hg", "xy", "fg")
+  plan = graph.plan(Options { cover: [:edges], time_limit: 7 })
+  expect plan.walks.map(walk => walk.time) == [7, 7]
+}
+
 data Job { world: World, options: Options, unlimited: Plan }
 
 // The limit is at most just over the longest walk's time, and is often just what some path needs.
@@ -127,4 +185,24 @@ test "if the plan without a limit fits, it's the plan" (seed: u64) {
   Job { world, options, unlimited } = random_job(seed)
   time_limit = unlimited.walks.map(walk => walk.time).max() else 1
   expect flow_of(world).plan(Options { ..options, time_limit }) == unlimited
+}
+
+// The usual plan is kept if it fits, so this has the same exception as its fewest walks.
+test "no walk has time left to go on with the whole of a later one" (seed: u64) {
+  Job { world, options, .. } = random_job(seed)
+  limit = options.time_limit else panic("each job has one")
+  plan = flow_of(world).plan(options)
+  walks = walks_of(plan)
+  open = words_of(plan.requirements).filter(path => {
+    walks.any(walk => walk.contains(path)) and not world.already_run.any(run => run.contains(path))
+  })
+
+  if has_goal_inside_impossible(world, outermost(open)) { return }
+  for index, first in walks {
+    for second in walks[index + 1..] {
+      var joined: List<Text> = [first + second]
+      if first.ends_with(second[..1]) { joined.push(first + second[1..]) }
+      expect not joined.any(walk => world.is_allowed_walk(walk) and world.time_of(walk) <= limit)
+    }
+  }
 }
