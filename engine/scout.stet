@@ -18,25 +18,32 @@ pub type Scout {
   marks: List<Mark>,
 }
 
-// What's known of a state. Both bounds count from when a walk arrives at it.
+// What's known of a state. The bounds count from when a walk arrives at it.
 type Mark {
   time: u32,
-  to_goal: Int = 0,         // No goal is reached sooner than this.
+  nearest: Nearest,
   via_goal: Int,            // No walk ends sooner than this, if it passes a goal on its way.
   arrival: Int = no_route,  // When the search that's under way gets here, and from where.
   previous: u32 = 0,
 }
 
+// No goal is reached sooner than `to_goal`, and no walk that reaches one that soon ends sooner than
+// `to_end`. The second lets a search pass over a hub's pages that are all near, but too slow.
+data Nearest { to_goal: Int, to_end: Int }
+
+Nearest is Ordered
+
+fn Mark.new(time: u32, to_end: Int) -> Mark {
+  to_goal = if to_end == no_route { no_route } else { 0 }
+  Mark { time, nearest: Nearest { to_goal, to_end }, via_goal: to_end }
+}
+
 // `time_to_end` gives the least time in which a walk can end, from when it arrives at a state.
 pub fn Scout.new(moves: Graph, times: [u32], time_to_end: fn(Int) -> Int?) -> Scout {
-  var marks = List.filled_by(times.size, state => {
-    via_goal = time_to_end(state)
-      else return Mark { time: 0, to_goal: no_route, via_goal: no_route }
-    Mark { time: times[state], via_goal }
-  })
-
+  var marks =
+    List.filled_by(times.size, state => Mark.new(times[state], time_to_end(state) else no_route))
   split = with_few_moves(moves)
-  marks.grow_to(split.node_count, Mark { time: 0, via_goal: 0 })
+  marks.grow_to(split.node_count, Mark.new(0, 0))
   Scout { state_count: times.size, moves: split, marks }
 }
 
@@ -97,10 +104,12 @@ pub fn Scout.route(edit self, from: Int, budget: Int, is_goal: fn(Int) -> Bool) 
     for state in @moves.successors(lead.state) {
       edit mark = @marks[state]
       if arrival >= mark.arrival { continue }
-      estimate = arrival + mark.to_goal
-      if arrival + mark.via_goal > budget {
+      var estimate = arrival + mark.nearest.to_goal
+      if arrival + max(mark.via_goal, mark.nearest.to_end) > budget {
+        // The nearest goals this way take too long, and there may be time for none at all.
         nearest = min(nearest, estimate)
-        continue
+        if arrival + mark.via_goal > budget { continue }
+        estimate += 1
       }
 
       mark.arrival = arrival
@@ -122,14 +131,17 @@ pub fn Scout.route(edit self, from: Int, budget: Int, is_goal: fn(Int) -> Bool) 
 // at. They're also at least what the best of its moves leads to.
 fn Scout.learn(edit self, state: Int, to_goal: Int, via_goal: Int) {
   Mark { time, arrival, .. } = @marks[state]
-  var to_goal_by_moves = no_route, via_goal_by_moves = no_route
+  var nearest_by_moves = Nearest { to_goal: no_route, to_end: 0 }, via_goal_by_moves = no_route
   for next in @moves.successors(state) {
-    to_goal_by_moves = min(to_goal_by_moves, time + @marks[next].to_goal)
+    Mark { nearest, .. } = @marks[next]
+    onward = Nearest { to_goal: time + nearest.to_goal, to_end: time + nearest.to_end }
+    nearest_by_moves = min(nearest_by_moves, onward)
     via_goal_by_moves = min(via_goal_by_moves, time + @marks[next].via_goal)
   }
 
   edit mark = @marks[state]
-  mark.to_goal = max(mark.to_goal, max(to_goal_by_moves, to_goal - arrival))
+  nearest_by_search = Nearest { to_goal: to_goal - arrival, to_end: 0 }
+  mark.nearest = max(mark.nearest, max(nearest_by_moves, nearest_by_search))
   mark.via_goal = max(mark.via_goal, max(via_goal_by_moves, via_goal - arrival))
 }
 
