@@ -6,7 +6,17 @@ import testwalks { FlowGraph, Options }
 type Edges = List<(Text, Text)>
 
 // Every graph goes from "start" to "finish".
-type Shape = choices | looped | linked | app | site | chain | ring | hub
+type Shape =
+  | choices
+  | looped
+  | linked
+  | app
+  | site
+  | chain
+  | ring
+  | hub
+  | limited_site
+  | limited_hub
 
 fn choices(count: Int) -> Edges {
   var edges: Edges = [("start", "join 0"), ("join {count}", "finish")]
@@ -49,18 +59,21 @@ fn edges_of(shape: Shape) -> Edges {
     :looped => choices(12) + [("join 12", "join 0")]
     :linked => screens(9, 100)  // Every screen links to every other.
     :app => screens(24, 2)
-    :site => screens(5_000, 9)
+    :site | :limited_site => screens(5_000, 9)
     :chain => chain(20_000)  // Each step can be repeated.
     :ring => screens(1_000, 0)
     :hub => hub(100_000)  // A home page links to each page, and each links back.
+    :limited_hub => hub(300)
   }
 }
 
 fn time(shape: Shape) {
   graph = FlowGraph.new(edges_of(shape), ["start"], ["finish"])
   var options = Options {}
-  if shape is :site | :chain { options.cover = [:edge_pairs] }
+  if shape is :site | :limited_site | :chain { options.cover = [:edge_pairs] }
   if shape is :hub { options.cover = [:edges] }
+  if shape is :limited_site { options.time_limit = 50 }
+  if shape is :limited_hub { options.time_limit = 43 }
   if shape is :app {
     options.impossible = graph.edge_pairs().chunks(25).map(pairs => pairs[pairs.size - 1])
   }

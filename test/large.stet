@@ -63,11 +63,12 @@ fn ring() {
   check(600, step_count(plan))
 }
 
-// Each screen links to the next, and to two at random.
-fn screens(count: Int) -> FlowGraph {
+// Each screen links to the next, and to some at random.
+fn screens(count: Int, random_links: Int = 2) -> FlowGraph {
   var edges = List<(Text, Text)>(), rng = random.new(1)
   for n in 0..count {
-    for to in [(n + 1) % count, rng.below(count), rng.below(count)] { edges.push(("{n}", "{to}")) }
+    edges.push(("{n}", "{(n + 1) % count}"))
+    for _ in 0..random_links { edges.push(("{n}", "{rng.below(count)}")) }
   }
 
   FlowGraph.new(edges, ["0"], ["{count - 1}"])
@@ -93,6 +94,63 @@ fn hub() {
   check(100_001, step_count(plan))
 }
 
+data TooManyWalks { walks: Int, limit: Int }
+
+data TooSlow { took: Duration, limit: Duration }
+
+// Checks that everything is covered by few enough walks, and soon enough.
+fn check_limited(graph: FlowGraph, options: Options, most_walks: Int, longest: Duration) {
+  began = Clock.monotonic()
+  plan = graph.plan(options)
+  took = Clock.monotonic() - began
+  check(0, plan.uncoverable.size)
+  if plan.walks.size > most_walks {
+    fail TooManyWalks { walks: plan.walks.size, limit: most_walks }
+  }
+
+  if took > longest { fail TooSlow { took, limit: longest } }
+}
+
+// Links a list to each of its pages, and each of those to home.
+fn pages(list: Text, count: Int) -> List<(Text, Text)> {
+  var edges = List<(Text, Text)>()
+  for page in 0..count {
+    edges.extend([(list, "{list} {page}"), ("{list} {page}", "home")])
+  }
+
+  edges
+}
+
+// No plan for this can have fewer than 4,737 walks.
+fn limited_hub() {
+  site = FlowGraph.new(pages("home", 300), ["home"], ["home"])
+  check(90_900, site.plan().requirements.size)
+  check_limited(site, Options { time_limit: 41 }, 5_500, 10s)
+}
+
+// The limit on the walks is 3% over what the plan takes today.
+fn limited_site() {
+  check_limited(screens(5_000, 9), Options { cover: [:edge_pairs], time_limit: 50 }, 16_330, 60s)
+}
+
+// Half of the pages are behind one slow step, which a walk has time to take four times. Looking
+// through the quick pages again before each of those would take minutes.
+fn slow_gate() {
+  edges = pages("home", 30_000) + pages("list", 30_000) + [("home", "gate"), ("gate", "list")]
+  options = Options { cover: [:edges], times: [("gate", 1_000_000)], time_limit: 4_999_999 }
+  check_limited(FlowGraph.new(edges, ["home"], ["home"]), options, 7_500, 20s)
+}
+
+// Each way in and each way out needs a walk, and those have room for four fifths of the pages.
+fn many_ways_in_and_out() {
+  starts = List.filled_by(2_000, n => "in {n}")
+  finishes = List.filled_by(2_000, n => "out {n}")
+  var edges = pages("home", 50_000)
+  for n in 0..2_000 { edges.extend([("in {n}", "home"), ("home", "out {n}")]) }
+  options = Options { cover: [:edges], time_limit: 43 }
+  check_limited(FlowGraph.new(edges, starts, finishes), options, 2_500, 20s)
+}
+
 fn main() {
   row_of_choices()
   fully_linked()
@@ -100,4 +158,8 @@ fn main() {
   ring()
   tangled_screens()
   hub()
+  limited_hub()
+  limited_site()
+  slow_gate()
+  many_ways_in_and_out()
 }

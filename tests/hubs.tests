@@ -21,8 +21,8 @@ fn with_dead_ends(world: World, seed: u64) -> World {
   wide
 }
 
-fn plan_of(world: World) -> Plan {
-  flow_of(world).plan(Options { ..options_of(world), cover: [:edges, :edge_pairs] })
+fn plan_of(world: World, time_limit: Int? = none) -> Plan {
+  flow_of(world).plan(Options { ..options_of(world), cover: [:edges, :edge_pairs], time_limit })
 }
 
 // What became of each requirement that doesn't go to a dead end.
@@ -73,4 +73,14 @@ test "a walk gets to its goal by the fewest steps, even if that's through a hub"
 
 test "a walk leaves a loop by the fewest steps, even if that's through a hub" {
   expect walks_past_hub(["es", "ss"], ["saesbcef"]) == ["ssaef"]
+}
+
+test "dead ends don't change what's too long, or the time that it needs" (seed: u64) {
+  var rng = random.new(seed), world = model.random_job(seed, 6)
+  world.add_times(edit rng)
+  time_limit = 1 + rng.below(plan_of(world).walks.map(walk => walk.time).max() else 1)
+  plan = plan_of(with_dead_ends(world, seed), time_limit)
+  expect obstacles(plan) == obstacles(plan_of(world, time_limit))
+  expect walks_of(plan)
+    .all(walk => world.is_allowed_walk(walk) and world.time_of(walk) <= time_limit)
 }

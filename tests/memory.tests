@@ -110,3 +110,12 @@ test "a plan's memory follows the size of its input and its answer, whatever the
   memory = 500 * (job.edges.size + paths.sum(path => path.size))
   expect tasks.isolated(tasks.Limits { memory }, () => shop.plan(job.options)) == plan
 }
+
+test "a limited plan for a hub takes little memory, however large the numbers" {
+  site = hub(2_000)
+  time = each(1, 1_000_000)
+  times = List.filled_by(2_000, page => ("{page}", time))
+  options = Options { cover: [:edges], times, time_limit: 1_000 * (time + 1) + 1 }
+  plan = tasks.isolated(megabytes(16), () => site.plan(options))
+  expect plan.walks.map(walk => walk.steps.size) == [2_001, 2_001]
+}
