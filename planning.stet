@@ -135,6 +135,7 @@ pub fn FlowGraph.plan(self, options: Options = Options {}) -> Plan fails BadOpti
 
 // Returns a plan that may have spare walks.
 fn FlowGraph.draft(self, options: Options) -> Plan {
+  proved require @accepts_times(options.times)
   claim if fails { options.search_limit is not none }
   claim if succeeds { @is_exact_list(result.requirements, options.cover) }
   claim if succeeds { result.reports(options.already_run) }
@@ -147,14 +148,20 @@ fn FlowGraph.draft(self, options: Options) -> Plan {
       and every walk in result.already_run { walk.has_exact_covers(result.requirements) }
   }
 
+  claim if succeeds {
+    (every walk in result.walks { walk.time == options.time_of(walk.steps) })
+      and every walk in result.already_run { walk.time == options.time_of(walk.steps) }
+  }
+
   course = @course(options)
   requirements = @requirements(options)
   tracker = Tracker.new(course, requirements)
 
   // The real names are made last, so that they take no memory while the walks are being built.
   names: ProofOnly<List<Steps>> = proof_only(@all_names(requirements))
+  asked: ProofOnly<Options> = proof_only(options)
   already_run = options.already_run.map(
-    steps => @described(@numbered(steps), course, requirements, names, tracker)
+    steps => @described(@numbered(steps), course, requirements, names, tracker, asked)
   )
   var is_open = List.filled(requirements.size, true)
   for walk in already_run {
@@ -165,14 +172,14 @@ fn FlowGraph.draft(self, options: Options) -> Plan {
   for blocked in uncoverable { is_open[blocked.requirement] = false }
 
   goals = survey.goals(requirements, is_open, tracker)
-  var walks =
-    tour.walks(course, goals).map(path => @described(path, course, requirements, names, tracker))
+  var walks = tour.walks(course, goals)
+    .map(path => @described(path, course, requirements, names, tracker, asked))
 
   // A spare walk won't be in the plan, so it doesn't matter whether it fits.
   if options.time_limit is some(limit)
       and without_spares(walks, already_run).any(walk => walk.time > limit) {
     walks = tour.walks_within(course, goals, limit)
-      .map(path => @described(path, course, requirements, names, tracker))
+      .map(path => @described(path, course, requirements, names, tracker, asked))
   }
 
   listed = @listed(requirements, proof_only(options.cover))
@@ -222,7 +229,8 @@ fn FlowGraph.flaw_in_path(self, steps: [Text]) -> Flaw? {
 }
 
 fn FlowGraph.course(self, options: Options) -> Course {
-  claim @is_course(result, options.impossible)
+  proved require @accepts_times(options.times)
+  claim @is_course(result, options.impossible) and @are_node_times(result.times, options)
 
   Course {
     links: @links,
@@ -244,7 +252,7 @@ fn FlowGraph.uncoverable(
   options: Options,
 ) -> List<Uncoverable> {
   proved require @spells_all(requirements, listed) and @is_course(course, options.impossible)
-  proved require tracker.tracks(course, requirements)
+  proved require tracker.tracks(course, requirements) and @are_node_times(course.times, options)
   claim @rightly_gives_up(result, listed, options)
 
   var obstacles = survey.obstacles(course, requirements, tracker)
@@ -261,12 +269,13 @@ fn FlowGraph.uncoverable(
     invariant every blocked in found { blocked.requirement < requirement }
 
     reason = obstacle else continue
-    proof uncoverable_by_name(
+    proof blocked_by_name(
       self,
       course,
-      options.impossible,
+      options,
       requirements[requirement],
       listed[requirement],
+      reason,
     )
     found.push(Uncoverable { requirement, reason })
   }
@@ -282,12 +291,16 @@ fn FlowGraph.described(
   requirements: [NodePath],
   listed: ProofOnly<List<Steps>>,
   tracker: Tracker,
+  options: ProofOnly<Options>,
 ) -> Walk {
   proved require @spells_all(requirements, listed) and tracker.paths() == requirements
+  proved require @are_node_times(course.times, options)
   claim @spells(walk, result.steps) and result.has_exact_covers(listed)
+  claim result.time == options.time_of(result.steps)
 
   steps = @named(walk)
   covers = survey.covers(walk, requirements, tracker)
   proof covers_by_name(self, covers, walk, steps, requirements, listed)
+  proof same_time(self, course, options, walk, steps)
   Walk { steps, covers, time: course.time_of(walk) }
 }

@@ -46,6 +46,12 @@ fn FlowGraph.check_times(self, times: [(Text, Int)]) fails BadOptions {
 
   var given = Map<Text, Int>()
   for index, (name, time) in times {
+    invariant every entry in times[..index] {
+      @names.has(entry.0) and 1 <= entry.1 <= longest_time and given.get(entry.0) == entry.1
+    }
+
+    invariant every known, amount in given { times.has((known, amount)) }
+
     if not @names.has(name) { fail :times(index, :unknown_node(name)) }
     if not (1 <= time <= longest_time) { fail :times(index, :out_of_range(name, time)) }
     if given.get(name) is some(earlier) and earlier != time {
@@ -58,6 +64,9 @@ fn FlowGraph.check_times(self, times: [(Text, Int)]) fails BadOptions {
 
 // Returns each node's time, by its number.
 fn FlowGraph.node_times(self, options: Options) -> List<u32> {
+  proved require @accepts_times(options.times)
+  claim @are_node_times(result, options)
+
   var times = List.filled(@names.size, u32(1))
   for (name, time) in options.times { times[number_of(@names, name)] = u32(time) }
   times

@@ -2,7 +2,7 @@
 
 import ./links { NodePath }
 import ./sequences { contains, is_at, is_first_at }
-import ./tracker { Course, Tracker, completes_at, is_completed_somewhere }
+import ./tracker { Course, Tracker, completes_at, is_completed_in_time, is_completed_somewhere }
 
 // Why no walk can cover a requirement. If several apply, it's the first of them.
 pub type Obstacle =
@@ -34,6 +34,8 @@ pub fn obstacles(course: Course, requirements: [NodePath], tracker: Tracker) -> 
   claim every number, path in requirements {
     result[number] is none or is_uncoverable(course, path)
   }
+
+  claim every obstacle in result { obstacle is not some(:too_long(_)) }
 
   maze = tracker.maze(course)
   var is_reached = List.filled(requirements.size, false)
@@ -75,16 +77,62 @@ fn flag_all(edit flags: List<Bool>, numbers: [Int]) {
   for number in numbers { flags[number] = true }
 }
 
+pub spec fn takes_at_least(course: Course, path: [Int], time: Int) -> Bool {
+  opaque
+  every walk: NodePath {
+    if course.allows(walk) and contains(walk, path) { course.total_time(walk) >= time }
+  }
+}
+
 // Returns the least time of the allowed walks that contain each requirement, if there are any.
 pub fn least_times(course: Course, requirements: [NodePath], tracker: Tracker) -> List<Int?> {
+  proved require tracker.tracks(course, requirements)
+  claim result.size == requirements.size
+  claim every number, path in requirements {
+    if result[number] is some(time) { takes_at_least(course, path, time) }
+  }
+
   timing = tracker.timing(course)
   var least: List<Int?> = List.filled(requirements.size, none)
   for state in 0..tracker.state_count() {
-    time = timing.through(state) else continue
-    for number in tracker.matches(state) { least[number] = min(time, least[number] else time) }
+    invariant every number, found in least {
+      every earlier in 0..state {
+        if tracker.completes(earlier, number) and timing.time_through(earlier) is some(time) {
+          found is some(lowest) and lowest <= time
+        }
+      }
+    }
+
+    if timing.through(state) is some(time) { lower_all(edit least, tracker.matches(state), time) }
+  }
+
+  prove every number, path in requirements {
+    if least[number] is some(time) { takes_at_least(course, path, time) }
+  } by {
+    prove every walk: NodePath {
+      if course.allows(walk) and contains(walk, path) {
+        not (least[number] is some(time) and course.total_time(walk) < time)
+      }
+    } by {
+      is_completed_in_time(tracker, course, timing, walk, number)
+    }
   }
 
   least
+}
+
+fn lower_all(edit least: List<Int?>, numbers: [Int], time: Int) {
+  claim least.size == old least.size
+  claim every number, found in least {
+    found
+      == if numbers.has(number) {
+        min(time, old least[number] else time)
+      } else {
+        old least[number]
+      }
+  }
+
+  for number in numbers { least[number] = min(time, least[number] else time) }
 }
 
 // Returns the open requirements that aren't part of another open one. Walks that cover these cover

@@ -6,25 +6,52 @@ part of tracker
 pub data Timing { times: List<u32>, from_begin: ShortestPaths, to_end: ShortestPaths }
 
 pub fn Tracker.timing(self, course: Course) -> Timing {
+  claim @is_timed(course, result)
+
   begin = @begin()
   times = List.filled_by(begin + 2, state => {
     if state < @state_count() { course.times[@node_of(state)] } else { 0 }
   })
 
   var edges = @allowed_moves(course)
+  spec forward = edges
   from_begin = quickest_routes(edges, begin, times)
+
   turn_round(edit edges)
-  Timing { times, from_begin, to_end: quickest_routes(edges, begin + 1, times) }
+  to_end = quickest_routes(edges, begin + 1, times)
+  prove every at, edge in forward { keeps_up(to_end, edge.1, edge.0, times[edge.0]) } by {
+    prove edges[at] == (edge.1, edge.0)
+  }
+
+  Timing { times, from_begin, to_end }
 }
 
 // The time of the quickest allowed walk through a state, if there's one.
 pub fn Timing.through(self, state: Int) -> Int? {
+  claim result == @time_through(state)
+
   (try @from_begin.cost(state)) + (try @to_end.cost(state)) - @times[state]
 }
 
 fn quickest_routes(edges: [(Int, Int)], start: Int, times: [u32]) -> ShortestPaths {
+  claim is_within(result, start, 0)
+  claim every edge in edges {
+    0 <= edge.0 < times.size
+      and 0 <= edge.1 < times.size
+      and keeps_up(result, edge.0, edge.1, times[edge.1])
+  }
+
   network = Network.from_edges(times.size, edges) else panic("it's the same size as the maze")
 
+  costs = edges.map(edge => times[edge.1])
+
   // allow(slow-guard): the list that it checks has one start.
-  network.shortest_paths([start], edges.map(edge => times[edge.1]))
+  routes = network.shortest_paths([start], costs)
+  prove every at, edge in edges { keeps_up(routes, edge.0, edge.1, times[edge.1]) } by {
+    prove network.has_numbered_edge(edge.0, edge.1, at)
+    prove costs[at] == times[edge.1]
+    prove not routes.has_path(edge.0) or network.out_edges_are_relaxed(routes, edge.0, costs)
+  }
+
+  routes
 }

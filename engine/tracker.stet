@@ -5,7 +5,7 @@
 // next path could use. So a short route between two states joins two paths by their overlap, and a
 // route that keeps out of the banned states avoids every impossible sequence.
 
-part maze, timing
+part maze, timing, proofs/timing
 
 import graph { Graph, Network, ShortestPaths }
 import ./endings { ends_with, is_longest }
@@ -24,7 +24,22 @@ pub data Course {
   times: List<u32>,
 }
 
-pub fn Course.time_of(self, walk: [Int]) -> Int { walk.sum(node => Int(@times[node])) }
+pub spec fn Course.time_at(self, node: Int) -> Int { Int(@times.get(node) else 0) }
+
+pub spec fn Course.total_time(self, walk: [Int]) -> Int { walk.sum(node => @time_at(node)) }
+
+pub fn Course.time_of(self, walk: [Int]) -> Int {
+  claim result == @total_time(walk)
+
+  var time = 0
+  for done, node in walk {
+    invariant time == @total_time(walk[..done])
+
+    time += @times[node]
+  }
+
+  time
+}
 
 pub spec fn Course.allows(self, walk: [Int]) -> Bool {
   @links.is_path(walk)

@@ -49,6 +49,21 @@ spec fn FlowGraph.is_course(self, course: Course, impossible: [Steps]) -> Bool {
     }
 }
 
+spec fn FlowGraph.are_node_times(self, times: [u32], options: Options) -> Bool {
+  times.size == @names.size
+    and every node, name in @names.keys() { times[node] == options.time_at(name) }
+}
+
+proof fn same_time(graph: FlowGraph, course: Course, options: Options, walk: [Int], steps: [Text]) {
+  require graph.are_node_times(course.times, options), graph.spells(walk, steps)
+  claim course.total_time(walk) == options.time_of(steps)
+  decreases walk.size
+
+  if walk.size > 0 {
+    same_time(graph, course, options, walk[..walk.size - 1], steps[..walk.size - 1])
+  }
+}
+
 proof fn uncoverable_by_name(
   graph: FlowGraph,
   course: Course,
@@ -64,14 +79,54 @@ proof fn uncoverable_by_name(
   prove every steps: Steps {
     if graph.allows(steps, impossible) { not contains(steps, named) }
   } by {
-    walk = graph.numbers(steps)
-    prove graph.is_path(steps)
-    same_paths(graph, walk, steps)
-    prove every index, sequence in course.impossible { not contains(walk, sequence) } by {
-      same_places(graph, walk, steps, sequence, impossible[index])
-    }
+    allowed_by_number(graph, course, impossible, steps)
+    same_places(graph, graph.numbers(steps), steps, path, named)
+  }
+}
 
-    same_places(graph, walk, steps, path, named)
+proof fn allowed_by_number(graph: FlowGraph, course: Course, impossible: [Steps], steps: [Text]) {
+  require graph.is_course(course, impossible), graph.allows(steps, impossible)
+
+  spec walk = graph.numbers(steps)
+  claim graph.spells(walk, steps) and course.allows(walk)
+
+  prove graph.is_path(steps)
+  same_paths(graph, walk, steps)
+  prove every index, sequence in course.impossible { not contains(walk, sequence) } by {
+    same_places(graph, walk, steps, sequence, impossible[index])
+  }
+}
+
+proof fn blocked_by_name(
+  graph: FlowGraph,
+  course: Course,
+  options: Options,
+  path: [Int],
+  named: [Text],
+  reason: Obstacle,
+) {
+  require graph.is_course(course, options.impossible), graph.spells(path, named)
+  require graph.are_node_times(course.times, options)
+  require if reason is :too_long(needs) {
+    not options.has_time_for(needs) and survey.takes_at_least(course, path, needs)
+  } else {
+    survey.is_uncoverable(course, path)
+  }
+
+  claim graph.is_blocked(named, reason, options)
+
+  if reason is :too_long(needs) {
+    prove every steps: Steps {
+      if graph.allows(steps, options.impossible) and contains(steps, named) {
+        options.time_of(steps) >= needs
+      }
+    } by {
+      allowed_by_number(graph, course, options.impossible, steps)
+      same_places(graph, graph.numbers(steps), steps, path, named)
+      same_time(graph, course, options, graph.numbers(steps), steps)
+    }
+  } else {
+    uncoverable_by_name(graph, course, options.impossible, path, named)
   }
 }
 
