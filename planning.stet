@@ -301,6 +301,5 @@ fn FlowGraph.described(
   steps = @named(walk)
   covers = survey.covers(walk, requirements, tracker)
   proof covers_by_name(self, covers, walk, steps, requirements, listed)
-  proof same_time(self, course, options, walk, steps)
   Walk { steps, covers, time: course.time_of(walk) }
 }

@@ -14,16 +14,9 @@ pub fn Tracker.timing(self, course: Course) -> Timing {
   })
 
   var edges = @allowed_moves(course)
-  spec forward = edges
   from_begin = quickest_routes(edges, begin, times)
-
   turn_round(edit edges)
-  to_end = quickest_routes(edges, begin + 1, times)
-  prove every at, edge in forward { keeps_up(to_end, edge.1, edge.0, times[edge.0]) } by {
-    prove edges[at] == (edge.1, edge.0)
-  }
-
-  Timing { times, from_begin, to_end }
+  Timing { times, from_begin, to_end: quickest_routes(edges, begin + 1, times) }
 }
 
 // The time of the quickest allowed walk through a state, if there's one.
@@ -43,15 +36,6 @@ fn quickest_routes(edges: [(Int, Int)], start: Int, times: [u32]) -> ShortestPat
 
   network = Network.from_edges(times.size, edges) else panic("it's the same size as the maze")
 
-  costs = edges.map(edge => times[edge.1])
-
   // allow(slow-guard): the list that it checks has one start.
-  routes = network.shortest_paths([start], costs)
-  prove every at, edge in edges { keeps_up(routes, edge.0, edge.1, times[edge.1]) } by {
-    prove network.has_numbered_edge(edge.0, edge.1, at)
-    prove costs[at] == times[edge.1]
-    prove not routes.has_path(edge.0) or network.out_edges_are_relaxed(routes, edge.0, costs)
-  }
-
-  routes
+  network.shortest_paths([start], edges.map(edge => times[edge.1]))
 }

@@ -31,14 +31,7 @@ pub spec fn Course.total_time(self, walk: [Int]) -> Int { walk.sum(node => @time
 pub fn Course.time_of(self, walk: [Int]) -> Int {
   claim result == @total_time(walk)
 
-  var time = 0
-  for done, node in walk {
-    invariant time == @total_time(walk[..done])
-
-    time += @times[node]
-  }
-
-  time
+  walk.sum(node => Int(@times[node]))
 }
 
 pub spec fn Course.allows(self, walk: [Int]) -> Bool {

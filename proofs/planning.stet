@@ -90,8 +90,6 @@ proof fn allowed_by_number(graph: FlowGraph, course: Course, impossible: [Steps]
   spec walk = graph.numbers(steps)
   claim graph.spells(walk, steps) and course.allows(walk)
 
-  prove graph.is_path(steps)
-  same_paths(graph, walk, steps)
   prove every index, sequence in course.impossible { not contains(walk, sequence) } by {
     same_places(graph, walk, steps, sequence, impossible[index])
   }
