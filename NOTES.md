@@ -21,9 +21,6 @@ None.
 - Few walks come before few steps, so one long walk is preferred to two short ones.
 - An impossible sequence is consecutive. It can't say "never B at any time after A". A requirement with a detour in the middle isn't covered.
 - An uncoverable prime path isn't replaced by its feasible parts. So with prime paths alone, home>cart>paid>receipt with the finish at paid gets no walk at all. The same goes for one that's too long.
-- A node's time is from 1 to 1,000,000, and is 1 if it isn't given. A walk's time counts every visit, the first and last included. Times without a limit change no walk.
-- If all the new walks of the plan without a limit would fit, the plan is that same plan. Otherwise the walks are well filled, but needn't be the fewest.
-- The three other reasons for being uncoverable come before "too long". A submitted walk may be over the limit, and what it covers is never too long. A requirement that fits is covered, even if it's part of one that doesn't.
 - Options are refused in this order: the impossible sequences, the submitted walks, the times and then the limit. All of those come before `TooManyPaths`. An entry in the times is checked for its name, then its range, and then against the earlier entries. The same time given twice counts once.
 - The same input always gives the same answer, in the same order.
 - An edge, a start or a finish that's given twice counts once. Names are compared exactly, including their case.

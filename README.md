@@ -1,5 +1,5 @@
 # testwalks
-A Stet package for testers who have a map of screens or steps. It lists the map's edge pairs and prime paths, and joins them by their overlaps into a short set of start-to-finish walks that covers every feasible one. You can mark sequences as impossible, and submit the walks that you've already run.
+A Stet package for testers who have a map of screens or steps. It lists the map's edge pairs and prime paths, and joins them by their overlaps into a short set of start-to-finish walks that covers every feasible one. You can mark sequences as impossible, submit the walks that you've already run, and limit how long a walk may take.
 
 Add it to your project with `stet add PATH/TO/THIS/FOLDER local/testwalks`. This program is also in demo/main.stet:
 
@@ -47,7 +47,7 @@ Can't cover home > cart > paid: it contains an impossible sequence
 | `FlowGraph.new(edges, starts, finishes)` | Makes a graph of named nodes. It fails with `BadGraph` if there's no start or no finish, or if one of them is in no edge and isn't both. |
 | `graph.edge_pairs()` | Lists the paths of two edges. |
 | `graph.prime_paths(search_limit)` | Lists the loop-free paths and simple loops that aren't part of any longer one. A loop is listed once from each of its nodes. The limit is optional. |
-| `graph.plan(options)` | Returns a `Plan`. The options can be left out. It fails with `BadOptions` if one of their sequences isn't as described below. |
+| `graph.plan(options)` | Returns a `Plan`. The options can be left out. It fails with `BadOptions` if one of them isn't as described below. |
 
 | In `Options` | Default | Meaning |
 |-|-|-|
@@ -55,17 +55,51 @@ Can't cover home > cart > paid: it contains an impossible sequence
 | `impossible` | None | Runs of consecutive nodes that no walk may contain. Each has to be one node, or follow real edges. |
 | `already_run` | None | Walks whose requirements need no new walk. Each has to follow real edges from a start to a finish, and avoid the impossible sequences. |
 | `search_limit` | No limit | How many loop-free paths the search for prime paths may try, before it fails with `TooManyPaths`. |
+| `times` | 1 for each node | Pairs of a node and the time that a visit to it takes, from 1 to 1,000,000 in any unit. A node can't be given two different times. |
+| `time_limit` | No limit | The longest time that a new walk may take, from 1 up. |
 
 | In `Plan` | Meaning |
 |-|-|
 | `requirements` | Every path that was asked for, once. The other fields refer to these by index. |
-| `walks` | The new walks. Each has its `steps`, and `covers`, which gives every `requirement` that's in it and the step that it first begins `at`, counting from 0. |
-| `already_run` | The walks that you submitted, with their `covers`. |
-| `uncoverable` | Each `requirement` that no allowed walk contains. Its `reason` is `:has_impossible_sequence`, `:no_way_from_a_start` or `:no_way_to_a_finish`. |
+| `walks` | The new walks. Each has its `steps`, its `time`, and `covers`, which gives every `requirement` that's in it and the step that it first begins `at`, counting from 0. |
+| `already_run` | The walks that you submitted, with their `time` and `covers`. |
+| `uncoverable` | Each `requirement` that no allowed walk contains, or none within the time limit. Its `reason` is the first that applies of `:has_impossible_sequence`, `:no_way_from_a_start`, `:no_way_to_a_finish` and `:too_long(needs)`. |
 
 A walk covers a requirement if it has those nodes in a row. It may go through a start or a finish on its way.
 
-The plan aims for few walks first, so one of them can be very long. It uses the fewest walks possible, unless the middle of an impossible sequence, without its first and last nodes, has a whole requirement that's still to be covered and isn't part of another such requirement. Even then, none is spare. If the graph has no loops, those walks also take the fewest steps, with the same exception. Otherwise the number of steps is kept low, but isn't always the least, and a small plan can take over twice as many.
+Without a time limit, the plan aims for few walks first, so one of them can be very long. It uses the fewest walks possible, unless the middle of an impossible sequence, without its first and last nodes, has a whole requirement that's still to be covered and isn't part of another such requirement. Even then, none is spare. If the graph has no loops, those walks also take the fewest steps, with the same exception. Otherwise the number of steps is kept low, but isn't always the least, and a small plan can take over twice as many.
+
+## Walks that fit the time available
+A walk's time is the sum of its steps' times, the first and last included, so with no `times` it's the number of steps. No new walk takes longer than `time_limit`. This is the same shop in sittings of ten minutes, from demo/limited.stet:
+
+```stet
+plan = shop.plan(Options {
+  cover: [:edge_pairs],
+  impossible: [["home", "cart", "paid"]],
+  times: [("item", 2), ("paid", 5)],  // In minutes. The other screens take 1.
+  time_limit: 10,
+})
+
+for walk in plan.walks { Console.print("{walk.time} minutes: {walk.steps.join(" > ")}") }
+for blocked in plan.uncoverable {
+  path = plan.requirements[blocked.requirement]
+  Console.print("Can't cover {path.join(" > ")}: {blocked.reason}")
+}
+```
+```text
+9 minutes: home > item > cart > paid
+10 minutes: home > cart > item > cart > paid
+Can't cover home > cart > paid: it contains an impossible sequence
+Can't cover item > cart > item: the quickest walk through it takes 12
+```
+
+What's promised:
+- Every requirement that fits is covered, even if it's part of one that doesn't. One that's too long comes with the least time of any allowed walk that contains it.
+- A submitted walk may be over the limit, and all that it covers counts.
+- Times alone change no walk. If the plan without a limit would fit, you get that same plan.
+- No new walk is spare. None has time left to go on with the whole of a later one, apart from the exception above.
+
+What isn't: the walks needn't be the fewest, or take the least time in all, and a higher limit can give more of them. Each is filled with the nearest requirements that it still has time for, which usually works well. A home page with 300 pages and a limit of 41 gets 4,956 walks, where no plan could have fewer than 4,737. But a walk can be well short of the limit, if nothing that's left can be added to it.
 
 ## Large graphs
 The number of prime paths can be exponential: nine screens that all link to each other have a million, and a few more would fill your memory. For a large map, set `search_limit` or leave `:prime_paths` out of `cover`. A call that goes past the limit fails before it has stored any paths.
@@ -82,31 +116,38 @@ These times are from bench/main.stet:
 | 5,000 pages with 10 links each, edge pairs only | 498,969 | 13 | 1.7 s | 0.7 GB |
 | 24 screens with 3 links each, and some impossible sequences | 587,912 | 11,835 | 18 s | 0.7 GB |
 | 9 screens that all link to each other | 1,071,418 | 48,981 | 23 s | 2.6 GB |
+| A home page with 300 pages, and a limit of 43 steps | 91,503 | 5,151 | 0.4 s | 0.1 GB |
+| 5,000 pages with 10 links each, edge pairs only, and a limit of 50 steps | 498,969 | 16,650 | 9 s | 0.7 GB |
+
+Large times or a large limit cost nothing in themselves. But walks are slower to fill when the times differ widely. The edges of a home page with 100,000 pages took 1 s with times up to 10, and 13 s when half of the pages took 1 and the rest had times up to a million.
 
 ## What's proved, checked and tested
 An *allowed* walk follows your edges from one of your starts to one of your finishes, and has none of your impossible sequences.
 
 **Proved,** for every graph, in terms of the names that you gave:
 - `edge_pairs` and `prime_paths` list each such path once, and nothing else. So does a plan's `requirements`, for the criteria in `cover`.
-- A requirement is called uncoverable only if no allowed walk contains it, however long.
+- A requirement is called too long only if the time that it's said to need is over your limit, and no allowed walk that contains it takes less. That some walk takes just that time is only tested.
+- A requirement is called uncoverable for another reason only if no allowed walk contains it, however long.
+- A walk's `time` is the sum of its steps' times.
 - A walk's `covers` has just the requirements that are in its steps, each once, at the place where it first begins.
 - Every new walk contains a requirement that's in no other new walk, and in none that you submitted. So none can be dropped.
 - A plan's `already_run` is the walks that you submitted, in their order.
-- `plan` fails with `BadOptions` just when an impossible sequence isn't a path in the graph, or a submitted walk isn't allowed. No call fails with `TooManyPaths` unless you set `search_limit`.
+- `plan` fails with `BadOptions` just when an impossible sequence isn't a path in the graph, a submitted walk isn't allowed, or a time or the limit isn't as described above. No call fails with `TooManyPaths` unless you set `search_limit`.
 
 **Checked on every call,** by an audit that's proved to test these rules. The code that builds the walks isn't proved, so a plan that broke one would panic, and never be returned.
-- Every new walk is allowed.
-- Each requirement is either in some walk, new or submitted, or listed as uncoverable, and never both. With the proofs above, that means that a plan misses nothing that an allowed walk could cover.
+- Every new walk is allowed, and takes no longer than your limit.
+- Each requirement is either in some walk, new or submitted, or listed as uncoverable, and never both. With the proofs above, that means that a plan misses nothing that an allowed walk within your limit could cover.
 
-**Where the proofs stop:** They're about calls that return, and don't rule out a panic or a call that never ends. The one about uncoverable requirements relies on the `graph` package's own proved claims, for `from_edges` and `mark_reached`.
+**Where the proofs stop:** They're about calls that return, and don't rule out a panic or a call that never ends. Those about uncoverable requirements rely on the `graph` package's own proved claims, for `from_edges`, `mark_reached` and `shortest_paths`.
 
 **Only tested,** against a slow, plain model on small random graphs:
 - `plan` returns a plan for valid input.
-- The `reason` that a requirement is uncoverable.
+- The `reason` that a requirement is uncoverable, and that the time that it needs is exactly the least.
+- Times alone change no walk, a plan that fits the limit is kept, and no walk has time left for a later one.
 - The order of the lists and the requirements, which NOTES.md gives.
-- There are as few walks as is said above, for each mix of criteria, and without loops, as few steps.
+- Without a time limit, there are as few walks as is said above, for each mix of criteria, and without loops, as few steps.
 - On 200 fixed jobs for each mix, the walks take at most 8% more steps in all than the least for that many walks, and no plan takes twice as many.
 
-**Only tested by examples:** How many steps the walks take on large graphs, which graphs `FlowGraph.new` refuses, the details in a `BadOptions`, and just when `search_limit` is reached.
+**Only tested by examples:** How many steps the walks take on large graphs, how well they're filled under a time limit, how long planning takes, which graphs `FlowGraph.new` refuses, the details in a `BadOptions`, and just when `search_limit` is reached.
 
-**Memory is only tested,** on random maps of several hundred pages: a call that goes past `search_limit` takes little, and a plan for a map with hubs takes an amount in proportion to its input and its answer.
+**Memory is only tested,** on random maps of several hundred pages: a call that goes past `search_limit` takes little, and a plan for a map with hubs takes an amount in proportion to its input and its answer. With a time limit, it's tested on one hub.
