@@ -7,7 +7,7 @@ None.
 1. Every walk that I'm given follows real edges from a start to a finish.
 2. No walk that I'm given contains a sequence that I marked impossible.
 3. Every requirement is either covered or listed as uncoverable, and never both.
-4. A requirement is only called uncoverable if no allowed walk could cover it. It's only called too long if no allowed walk within my time limit contains it, and the time that it's said to need is exactly the least.
+4. A requirement is only called too long if no allowed walk within my time limit contains it, and the time that it's said to need is exactly the least. It's only called uncoverable for another reason if no allowed walk could cover it.
 5. A walk covers just what the plan says it does.
 6. I can't drop a new walk without losing coverage, counting the walks that I've already run.
 7. The lists of edge pairs and prime paths miss none, and have nothing extra.
