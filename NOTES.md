@@ -1,14 +1,14 @@
 # Notes
 
 ## Open questions about the spec
-None.
+- A walk that stopped early can contain a requirement from which no allowed walk gets to a finish, such as an edge into a dead end. Should the plan still point that out? The ticket says that the walk covers it, and rule 3 says that it can't be uncoverable too. So it's covered and isn't listed, like a too-long requirement in a submitted walk. A plan with nothing submitted still lists it.
 
 ## Rules that must always hold
-1. Every walk that I'm given follows real edges from a start to a finish.
+1. Every new walk follows real edges from a start to a finish.
 2. No walk that I'm given contains a sequence that I marked impossible.
 3. Every requirement is either covered or listed as uncoverable, and never both.
 4. A requirement is only called too long if no allowed walk within my time limit contains it, and the time that it's said to need is exactly the least. It's only called uncoverable for another reason if no allowed walk could cover it.
-5. A walk covers just what the plan says it does.
+5. A walk covers just what the plan says it does. One that stopped early gets credit for just what's wholly in its steps.
 6. I can't drop a new walk without losing coverage, counting the walks that I've already run.
 7. The lists of edge pairs and prime paths miss none, and have nothing extra.
 8. A call that goes past my `search_limit` tells me so without filling my memory first.
@@ -21,6 +21,8 @@ None.
 - Few walks come before few steps, so one long walk is preferred to two short ones.
 - An impossible sequence is consecutive. It can't say "never B at any time after A". A requirement with a detour in the middle isn't covered.
 - An uncoverable prime path isn't replaced by its feasible parts. So with prime paths alone, home>cart>paid>receipt with the finish at paid gets no walk at all. The same goes for one that's too long.
+- A submitted walk may end at any node, and be as short as one step. No new walk carries on from where it stopped.
+- A submitted walk is refused for the first of these that applies: it's empty, it has an unknown node, it leaves the edges, it doesn't begin at a start, or it has an impossible sequence.
 - Options are refused in this order: the impossible sequences, the submitted walks, the times and then the limit. All of those come before `TooManyPaths`. An entry in the times is checked for its name, then its range, and then against the earlier entries. The same time given twice counts once.
 - The same input always gives the same answer, in the same order.
 - An edge, a start or a finish that's given twice counts once. Names are compared exactly, including their case.
