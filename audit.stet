@@ -4,12 +4,16 @@
 
 part of testwalks
 
-// Whether the steps follow real edges from a start to a finish.
-spec fn FlowGraph.is_walk(self, steps: [Text]) -> Bool {
+// Whether the steps follow real edges from a start, wherever they stop.
+spec fn FlowGraph.is_run(self, steps: [Text]) -> Bool {
   steps.size > 0
     and @starts.has(steps[0])
-    and @finishes.has(steps[steps.size - 1])
     and every at in 1..steps.size { @edges.has((steps[at - 1], steps[at])) }
+}
+
+// Whether the steps follow real edges from a start to a finish.
+spec fn FlowGraph.is_walk(self, steps: [Text]) -> Bool {
+  @is_run(steps) and @finishes.has(steps[steps.size - 1])
 }
 
 spec fn FlowGraph.allows(self, steps: [Text], impossible: [Steps]) -> Bool {
@@ -52,11 +56,11 @@ spec fn FlowGraph.rightly_gives_up(
   }
 }
 
-// Whether the impossible sequences are paths, the walks that were run are allowed ones, and the
-// times and their limit make sense.
+// Whether the impossible sequences are paths, the walks that were run follow real edges from a
+// start and avoid those sequences, and the times and their limit make sense.
 spec fn FlowGraph.accepts(self, options: Options) -> Bool {
   (every sequence in options.impossible { @is_path(sequence) })
-    and every steps in options.already_run { @is_walk(steps) and avoids(steps, options.impossible) }
+    and every steps in options.already_run { @is_run(steps) and avoids(steps, options.impossible) }
     and @accepts_times(options.times)
     and options.has_time_for(1)
 }
@@ -130,7 +134,8 @@ fn FlowGraph.passes_audit(self, plan: Plan, options: Options) -> Bool {
       and plan.accounts_for_all())
 
   banned = Bans.new(options.impossible)
-  plan.walks.all(walk => @flaw_in_walk(walk.steps, banned) is none)
+  plan.walks.all(walk => @flaw_in_run(walk.steps, banned) is none)
+    and plan.walks.all(walk => @finishes.has(walk.steps[walk.steps.size - 1]))
     and not plan.walks.any(walk => options.time_limit is some(limit) and walk.time > limit)
     and plan.walks.all(walk => covers_are_real(walk, plan.requirements))
     and plan.already_run.all(walk => covers_are_real(walk, plan.requirements))

@@ -8,7 +8,7 @@ pub data Options {
   // Runs of consecutive nodes that no walk may contain.
   impossible: List<Steps> = [],
 
-  // Start-to-finish walks whose requirements need no new walk.
+  // Walks whose requirements need no new walk. Each begins at a start, and may end at any node.
   already_run: List<Steps> = [],
 
   // How many loop-free paths the search for prime paths may try.
@@ -51,7 +51,6 @@ pub type Flaw =
   | unknown_node(Text)
   | no_edge(Text, Text)
   | not_from_a_start
-  | not_to_a_finish
   | has_impossible(Steps)
 
 BadOptions is Shown {
@@ -72,7 +71,6 @@ Flaw is Shown {
       :unknown_node(name) => "has \"{name}\", which isn't in the graph"
       :no_edge(from, to) => "goes from \"{from}\" to \"{to}\", which isn't an edge"
       :not_from_a_start => "doesn't begin at a start"
-      :not_to_a_finish => "doesn't end at a finish"
       :has_impossible(sequence) => "has the impossible sequence {sequence.join(" > ")}"
     }
   }
@@ -196,23 +194,22 @@ fn FlowGraph.check_options(self, options: Options) fails BadOptions {
     if @flaw_in_path(sequence) is some(flaw) { fail :impossible(index, flaw) }
   }
 
-  // If a walk that was run isn't allowed, then either it or the map is wrong, and we can't tell
-  // which. Counting it could hide a requirement that was never tested.
+  // If a walk that was run goes where the map says it can't, then one of them is wrong, and we
+  // can't tell which. Counting it could hide a requirement that was never tested.
   banned = Bans.new(options.impossible)
   for index, steps in options.already_run {
-    if @flaw_in_walk(steps, banned) is some(flaw) { fail :already_run(index, flaw) }
+    if @flaw_in_run(steps, banned) is some(flaw) { fail :already_run(index, flaw) }
   }
 
   @check_times(options.times)
   if options.time_limit is some(limit) and limit < 1 { fail :time_limit(limit) }
 }
 
-fn FlowGraph.flaw_in_walk(self, steps: [Text], banned: Bans) -> Flaw? {
-  claim (result is none) == (@is_walk(steps) and avoids(steps, banned.listed))
+fn FlowGraph.flaw_in_run(self, steps: [Text], banned: Bans) -> Flaw? {
+  claim (result is none) == (@is_run(steps) and avoids(steps, banned.listed))
 
   if @flaw_in_path(steps) is some(flaw) { return flaw }
   if not @starts.has(steps[0]) { return :not_from_a_start }
-  if not @finishes.has(steps[steps.size - 1]) { return :not_to_a_finish }
   :has_impossible(try banned.find_in(steps))
 }
 
@@ -241,7 +238,8 @@ fn FlowGraph.course(self, options: Options) -> Course {
   }
 }
 
-// `is_open` is false for the requirements that a submitted walk covers.
+// `is_open` is false for the requirements that a submitted walk covers. Those are never listed,
+// even if the walk was over the time limit, or stopped where it could no longer have finished.
 fn FlowGraph.uncoverable(
   self,
   course: Course,
@@ -258,9 +256,7 @@ fn FlowGraph.uncoverable(
   var obstacles = survey.obstacles(course, requirements, tracker)
   if options.time_limit is some(limit) {
     for requirement, least in survey.least_times(course, requirements, tracker) {
-      if is_open[requirement] and least is some(needs) and needs > limit {
-        obstacles[requirement] = :too_long(needs)
-      }
+      if least is some(needs) and needs > limit { obstacles[requirement] = :too_long(needs) }
     }
   }
 
@@ -268,6 +264,7 @@ fn FlowGraph.uncoverable(
   for requirement, obstacle in obstacles {
     invariant every blocked in found { blocked.requirement < requirement }
 
+    if not is_open[requirement] { continue }
     reason = obstacle else continue
     proof blocked_by_name(
       self,

@@ -26,11 +26,10 @@ test "one walk picks up the loops that were missed, though their ways in and out
   expect walks_of(flow("sa aa ab bb bc cc cf", "s", "f").plan(options)) == ["saabbccf"]
 }
 
-test "a walk that was run has to be an allowed one" {
+test "a walk that was run has to follow real edges from a start" {
   expect while_loop_after("saf sax") fails :already_run(1, :unknown_node("x"))
   expect while_loop_after("sbaf") fails :already_run(0, :no_edge("s", "b"))
   expect while_loop_after("af") fails :already_run(0, :not_from_a_start)
-  expect while_loop_after("sab") fails :already_run(0, :not_to_a_finish)
   expect flow("sf", "s", "f").plan(Options { already_run: [[]] }) fails :already_run(0, :empty)
 }
 

@@ -1,6 +1,6 @@
 // Short ways to write graphs and paths. Each node's name is one character, so "sab" is a path.
 
-import testwalks { FlowGraph, Options, Plan, Steps }
+import testwalks { FlowGraph, Obstacle, Options, Plan, Steps }
 import ./model { World }
 
 pub fn steps(word: Str) -> Steps { word.char_list().map(letter => "{letter}") }
@@ -21,6 +21,10 @@ pub fn flow_of(world: World) -> FlowGraph {
 }
 
 pub fn walks_of(plan: Plan) -> List<Text> { plan.walks.map(walk => walk.steps.join("")) }
+
+pub fn blocked(plan: Plan) -> List<(Text, Obstacle)> {
+  plan.uncoverable.map(each => (plan.requirements[each.requirement].join(""), each.reason))
+}
 
 pub fn options_of(world: World) -> Options {
   Options {

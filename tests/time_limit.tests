@@ -1,7 +1,8 @@
 import random
 import testwalks { Criterion, FlowGraph, Obstacle, Options, Plan }
 import ./helpers {
-  flow, flow_of, has_goal_inside_impossible, options_of, outermost, sequences, walks_of, words_of,
+  blocked, flow, flow_of, has_goal_inside_impossible, options_of, outermost, sequences, walks_of,
+  words_of,
 }
 import ./model { World }
 
@@ -17,10 +18,6 @@ fn small_shop(cover: Criterion, time_limit: Int?, already_run: Str = "") -> Plan
 
 fn timed_walks(plan: Plan) -> Text {
   plan.walks.map(walk => "{walk.steps.join("")}={walk.time}").sorted().join(" ")
-}
-
-fn blocked(plan: Plan) -> List<(Text, Obstacle)> {
-  plan.uncoverable.map(each => (plan.requirements[each.requirement].join(""), each.reason))
 }
 
 test "a walk may take exactly the limit, and what needs more is too long" {

@@ -57,7 +57,7 @@ test "a huge limit changes nothing, and the search limit is met as before" {
 test "the sequences are refused first, then the times in order, and then the limit" {
   times: List<(Text, Int)> = [("a", 2), ("a", 3), ("b", 0), ("z", 1)]
   expect ring_plan(Options { times, impossible: sequences("ac") }) fails :impossible(0, _)
-  expect ring_plan(Options { times, already_run: sequences("ab") }) fails :already_run(0, _)
+  expect ring_plan(Options { times, already_run: sequences("bc") }) fails :already_run(0, _)
   expect ring_plan(Options { times, search_limit: 0 }) fails :times(1, _)
   expect ring_plan(Options { times, time_limit: 0 }) fails :times(1, _)
   expect ring_plan(Options { time_limit: 0, search_limit: 0 }) fails :time_limit(0)
