@@ -53,18 +53,34 @@ pub fn World.add_impossible(edit self, edit rng: random.Rng) {
   }
 }
 
-// Wanders from a start a few times, and submits the allowed walks that come of it.
+// Follows a few edges from a start.
+fn World.wander(self, edit rng: random.Rng) -> Text {
+  var walk = copy @starts[rng.below(@starts.size)..][..1]
+  for _ in 0..rng.below(8) {
+    longer = @one_step_longer(walk)
+    if not longer.is_empty() { walk = longer[rng.below(longer.size)] }
+  }
+
+  walk
+}
+
+// Wanders a few times, and submits the allowed walks that come of it.
 pub fn World.add_already_run(edit self, edit rng: random.Rng) {
   for _ in 0..rng.below(5) {
-    var walk = copy @starts[rng.below(@starts.size)..][..1]
-    for _ in 0..rng.below(8) {
-      longer = @one_step_longer(walk)
-      if not longer.is_empty() { walk = longer[rng.below(longer.size)] }
-    }
-
+    walk = @wander(edit rng)
     if @is_allowed_walk(walk) { @already_run.push(walk) }
   }
 }
+
+// Submits up to two walks that stop at any node, anywhere among the others.
+pub fn World.add_stopped_early(edit self, edit rng: random.Rng) {
+  for _ in 0..rng.below(3) {
+    walk = @wander(edit rng)
+    if @is_possible(walk) { @already_run.insert(rng.below(@already_run.size + 1), walk) }
+  }
+}
+
+pub fn World.has_run(self, path: Str) -> Bool { @already_run.any(walk => walk.contains(path)) }
 
 // Gives most of the nodes a time, which may be tiny or huge.
 pub fn World.add_times(edit self, edit rng: random.Rng) {
@@ -81,10 +97,11 @@ pub fn World.time_of(self, walk: Str) -> Int {
 }
 
 // A graph, with some impossible sequences and some walks that have been run.
-pub fn random_job(seed: u64, max_nodes: Size) -> World {
+pub fn random_job(seed: u64, max_nodes: Size, may_stop_early: Bool = true) -> World {
   var rng = random.new(seed), world = random_world(edit rng, max_nodes)
   world.add_impossible(edit rng)
   world.add_already_run(edit rng)
+  if may_stop_early { world.add_stopped_early(edit rng) }
   world
 }
 
@@ -104,6 +121,7 @@ pub fn random_loop_free_job(seed: u64) -> World {
 
   // The more that has been run, the more choice there is of routes to what's left.
   for _ in 0..rng.below(40) { world.add_already_run(edit rng) }
+  world.add_stopped_early(edit rng)
   world
 }
 

@@ -6,9 +6,8 @@ import ./model { World }
 
 // The requirements that the new walks have to cover.
 fn open_paths(world: World, plan: Plan) -> List<Text> {
-  words_of(plan.requirements).filter(path => {
-    world.reach(path).is_coverable and not world.already_run.any(walk => walk.contains(path))
-  })
+  words_of(plan.requirements)
+    .filter(path => { world.reach(path).is_coverable and not world.has_run(path) })
 }
 
 // The goal "ab" can be reached in two ways here, and the tour picks the one that takes its own
@@ -73,10 +72,11 @@ test "without loops, the walks take as few steps as can be, with the same except
 // change. The jobs are fixed, so that the total is the same in each run.
 test "over many small jobs, the walks take at most 8% more steps than the least possible" {
   cover = each(mixes)
+  may_stop_early = each(false, true)
   var jobs = 0, steps = 0, least_steps = 0, seed: u64 = 0
   while jobs < 200 {
     seed += 1
-    world = model.random_job(seed, 6)
+    world = model.random_job(seed, 6, may_stop_early)
     plan = flow_of(world).plan(Options { ..options_of(world), cover })
     goals = outermost(open_paths(world, plan))
     if not (3 <= goals.size <= most_goals) { continue }

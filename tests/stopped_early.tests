@@ -1,5 +1,7 @@
+import random
 import testwalks { Criterion, Options, Plan, Walk }
-import ./helpers { blocked, flow, sequences, walks_of }
+import ./helpers { blocked, flow, flow_of, options_of, sequences, walks_of }
+import ./model
 
 // README.md's shop, with home, item, cart and paid.
 fn small_shop(options: Options) -> Plan {
@@ -99,4 +101,20 @@ test "nor is what it covered just short of an impossible sequence" {
   plan = flow("sa ab bf", "s", "f").plan(options)
   expect blocked(plan) == [("bf", :no_way_from_a_start)]
   expect plan.walks.is_empty()
+}
+
+test "a planned walk that's stopped at any step keeps just the covers that it had completed" (
+  seed: u64,
+) {
+  var rng = random.new(seed), world = model.random_job(seed, 6)
+  before = flow_of(world).plan(options_of(world))
+  whole = rng.choice(before.walks) else return
+  done = 1 + rng.below(whole.steps.size)
+  world.already_run.push(whole.steps[..done].join(""))
+  plan = flow_of(world).plan(options_of(world))
+  covers =
+    whole.covers.filter(cover => cover.at + plan.requirements[cover.requirement].size <= done)
+  expect plan.already_run
+    == before.already_run + [Walk { steps: whole.steps[..done], covers, time: done }]
+  expect plan.uncoverable == before.uncoverable
 }

@@ -134,6 +134,7 @@ fn random_job(seed: u64) -> Job {
   world.add_lone_nodes(edit rng)
   world.add_impossible(edit rng)
   world.add_already_run(edit rng)
+  world.add_stopped_early(edit rng)
   world.add_times(edit rng)
   var cover = Criterion.all.filter(_ => rng.below(2) == 0)
   if cover.is_empty() { cover = [:edges] }
@@ -157,7 +158,7 @@ test "a limited plan covers what fits, and gives the model's least time for the 
 
   var expected = List<(Text, Obstacle)>()
   for path in words_of(plan.requirements) {
-    if world.already_run.any(walk => walk.contains(path)) { continue }
+    if world.has_run(path) { continue }
     match world.least_time(path) {
       none => expected.extend(blocked(unlimited).filter(each => each.0 == path))
       some(needs) if needs > limit => expected.push((path, :too_long(needs)))
@@ -191,7 +192,7 @@ test "no walk has time left to go on with the whole of a later one" (seed: u64) 
   plan = flow_of(world).plan(options)
   walks = walks_of(plan)
   open = words_of(plan.requirements).filter(path => {
-    walks.any(walk => walk.contains(path)) and not world.already_run.any(run => run.contains(path))
+    walks.any(walk => walk.contains(path)) and not world.has_run(path)
   })
 
   if has_goal_inside_impossible(world, outermost(open)) { return }

@@ -50,7 +50,7 @@ test "the obstacles match the model's" (seed: u64) {
   plan = flow_of(world).plan(options_of(world))
   for requirement, path in words_of(plan.requirements) {
     reach = world.reach(path)
-    expected: Obstacle? = if reach.is_coverable {
+    expected: Obstacle? = if reach.is_coverable or world.has_run(path) {
       none
     } else if not world.is_possible(path) {
       :has_impossible_sequence

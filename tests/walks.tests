@@ -33,13 +33,14 @@ test "there are no walks if nothing is asked for, or every start is impossible" 
   expect flow("sf", "s", "f").plan(Options { impossible: sequences("s") }).walks.is_empty()
 }
 
-test "the walks are allowed, and cover all that the model says can be covered" (seed: u64) {
+test "the walks are allowed, and cover all that the model says can be or has been" (seed: u64) {
   world = model.random_job(seed, 6)
   plan = flow_of(world).plan(options_of(world))
   walks = walks_of(plan) + world.already_run
-  expect walks.all(walk => world.is_allowed_walk(walk))
+  expect walks_of(plan).all(walk => world.is_allowed_walk(walk))
   for path in words_of(plan.requirements) {
-    expect walks.any(walk => walk.contains(path)) == world.reach(path).is_coverable
+    expect walks.any(walk => walk.contains(path))
+      == (world.reach(path).is_coverable or world.has_run(path))
   }
 }
 
@@ -81,6 +82,7 @@ test "lone nodes and repeats in the input still give a plan, and the repeats cha
   world.add_lone_nodes(edit rng)
   world.add_impossible(edit rng)
   world.add_already_run(edit rng)
+  world.add_stopped_early(edit rng)
   plan = flow_of(world).plan(options_of(world))
   expect walks_of(plan).all(walk => world.is_allowed_walk(walk))
 
