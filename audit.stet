@@ -71,6 +71,13 @@ spec fn Plan.reports(self, submitted: [Steps]) -> Bool {
     and every index, walk in @already_run { walk.steps == submitted[index] }
 }
 
+// Whether nothing that's in a submitted walk's steps is listed as uncoverable.
+spec fn Plan.believes(self, submitted: [Steps]) -> Bool {
+  every blocked in @uncoverable {
+    every steps in submitted { not contains(steps, @requirements[blocked.requirement]) }
+  }
+}
+
 // Whether each requirement that a walk lists is in its steps, at the place that it says.
 spec fn Walk.is_truthful(self, requirements: [Steps]) -> Bool {
   every cover in @covers {

@@ -122,12 +122,16 @@ pub fn FlowGraph.plan(self, options: Options = Options {}) -> Plan fails BadOpti
     every index in 0..result.walks.size { result.needs_walk(index, options.already_run) }
   }
 
+  // A tester is never told that something they've already done can't be done.
+  claim if succeeds { result.believes(options.already_run) }
+
   @check_options(options)
   var plan = @draft(options)
   plan.walks = without_spares(plan.walks, plan.already_run)
   if not @passes_audit(plan, options) { panic("the plan failed its audit") }
   proof needed_by_steps(plan, options.already_run)
   proof nothing_is_missed(self, plan, options)
+  proof believed_by_steps(plan, options.already_run)
   plan
 }
 

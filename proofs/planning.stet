@@ -136,6 +136,20 @@ proof fn needed_by_steps(plan: Plan, submitted: [Steps]) {
   claim every index in 0..plan.walks.size { plan.needs_walk(index, submitted) }
 }
 
+proof fn believed_by_steps(plan: Plan, submitted: [Steps]) {
+  require plan.reports(submitted), plan.accounts_for_all()
+  require every walk in plan.already_run { walk.has_exact_covers(plan.requirements) }
+  require every blocked in plan.uncoverable { blocked.requirement < plan.requirements.size }
+  claim plan.believes(submitted)
+
+  prove every blocked in plan.uncoverable {
+    every index, steps in submitted {
+      not plan.already_run[index].lists(blocked.requirement)
+        and not contains(steps, plan.requirements[blocked.requirement])
+    }
+  }
+}
+
 proof fn nothing_is_missed(graph: FlowGraph, plan: Plan, options: Options) {
   require graph.is_exact_list(plan.requirements, options.cover)
   require graph.rightly_gives_up(plan.uncoverable, plan.requirements, options)
