@@ -94,6 +94,20 @@ fn hub() {
   check(100_001, step_count(plan))
 }
 
+// Each page also leads to a dead end. One long walk stopped on the middle page, and a short one
+// stopped in the dead end of each page before that.
+fn stopped_early() {
+  var edges = pages("home", 50_000), long_walk = Steps(), already_run = List<Steps>()
+  for page in 0..50_000 { edges.push(("home {page}", "error")) }
+  for page in 0..=25_000 { long_walk.extend(["home", "home {page}"]) }
+  for page in 0..25_000 { already_run.push(["home", "home {page}", "error"]) }
+  already_run.push(long_walk)
+  plan = FlowGraph.new(edges, ["home"], ["home"]).plan(Options { cover: [:edges], already_run })
+  check(25_000, plan.uncoverable.size)
+  check(1, plan.walks.size)
+  check(50_001, step_count(plan))
+}
+
 data TooManyWalks { walks: Int, limit: Int }
 
 data TooSlow { took: Duration, limit: Duration }
@@ -158,6 +172,7 @@ fn main() {
   ring()
   tangled_screens()
   hub()
+  stopped_early()
   limited_hub()
   limited_site()
   slow_gate()
