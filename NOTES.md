@@ -21,7 +21,6 @@
 - Few walks come before few steps, so one long walk is preferred to two short ones.
 - An impossible sequence is consecutive. It can't say "never B at any time after A". A requirement with a detour in the middle isn't covered.
 - An uncoverable prime path isn't replaced by its feasible parts. So with prime paths alone, home>cart>paid>receipt with the finish at paid gets no walk at all. The same goes for one that's too long.
-- A submitted walk may end at any node, and be as short as one step. No new walk carries on from where it stopped.
 - A submitted walk is refused for the first of these that applies: it's empty, it has an unknown node, it leaves the edges, it doesn't begin at a start, or it has an impossible sequence.
 - Options are refused in this order: the impossible sequences, the submitted walks, the times and then the limit. All of those come before `TooManyPaths`. An entry in the times is checked for its name, then its range, and then against the earlier entries. The same time given twice counts once.
 - The same input always gives the same answer, in the same order.

@@ -1,5 +1,5 @@
 # testwalks
-A Stet package for testers who have a map of screens or steps. It lists the map's edge pairs and prime paths, and joins them by their overlaps into a short set of start-to-finish walks that covers every feasible one. You can mark sequences as impossible, submit the walks that you've already run, and limit how long a walk may take.
+A Stet package for testers who have a map of screens or steps. It lists the map's edge pairs and prime paths, and joins them by their overlaps into a short set of start-to-finish walks that covers every feasible one. You can mark sequences as impossible, submit the walks that you've already run, even if they stopped early, and limit how long a walk may take.
 
 Add it to your project with `stet add PATH/TO/THIS/FOLDER local/testwalks`. This program is also in demo/main.stet:
 
@@ -53,7 +53,7 @@ Can't cover home > cart > paid: it contains an impossible sequence
 |-|-|-|
 | `cover` | All three | Which of `:edges`, `:edge_pairs` and `:prime_paths` are requirements. |
 | `impossible` | None | Runs of consecutive nodes that no walk may contain. Each has to be one node, or follow real edges. |
-| `already_run` | None | Walks whose requirements need no new walk. Each has to follow real edges from a start to a finish, and avoid the impossible sequences. |
+| `already_run` | None | Walks whose requirements need no new walk. Each has to follow real edges from a start, and avoid the impossible sequences. It may stop early. |
 | `search_limit` | No limit | How many loop-free paths the search for prime paths may try, before it fails with `TooManyPaths`. |
 | `times` | 1 for each node | Pairs of a node and the time that a visit to it takes, from 1 to 1,000,000 in any unit. A node can't be given two different times. |
 | `time_limit` | No limit | The longest time that a new walk may take, from 1 up. |
@@ -63,11 +63,18 @@ Can't cover home > cart > paid: it contains an impossible sequence
 | `requirements` | Every path that was asked for, once. The other fields refer to these by index. |
 | `walks` | The new walks. Each has its `steps`, its `time`, and `covers`, which gives every `requirement` that's in it and the step that it first begins `at`, counting from 0. |
 | `already_run` | The walks that you submitted, with their `time` and `covers`. |
-| `uncoverable` | Each `requirement` that no allowed walk contains, or none within the time limit. Its `reason` is the first that applies of `:has_impossible_sequence`, `:no_way_from_a_start`, `:no_way_to_a_finish` and `:too_long(needs)`. |
+| `uncoverable` | Each `requirement` that no allowed walk contains, or none within the time limit, unless a submitted walk covers it. Its `reason` is the first that applies of `:has_impossible_sequence`, `:no_way_from_a_start`, `:no_way_to_a_finish` and `:too_long(needs)`. |
 
 A walk covers a requirement if it has those nodes in a row. It may go through a start or a finish on its way.
 
 Without a time limit, the plan aims for few walks first, so one of them can be very long. It uses the fewest walks possible, unless the middle of an impossible sequence, without its first and last nodes, has a whole requirement that's still to be covered and isn't part of another such requirement. Even then, none is spare. If the graph has no loops, those walks also take the fewest steps, with the same exception. Otherwise the number of steps is kept low, but isn't always the least, and a small plan can take over twice as many.
+
+## Walks that stopped early
+A submitted walk may stop early, at any node, and be as short as one step. **Submit only the steps that passed,** since all that's in them counts as tested. If the cart crashed in home > item > cart > paid, submit home > item.
+
+It comes back like a finished walk, with its `time` and `covers`. It covers just the requirements that are wholly in its steps, and not one that it had only begun. No new walk carries on from where it stopped: each still goes from a start to a finish.
+
+It can cover a requirement that no new walk could, such as an edge into a dead end. That one is then not listed as uncoverable. To see all the dead ends, ask for a plan with nothing submitted.
 
 ## Walks that fit the time available
 A walk's time is the sum of its steps' times, the first and last included, so with no `times` it's the number of steps. No new walk takes longer than `time_limit`. This is the same shop in sittings of ten minutes, from demo/limited.stet:
@@ -129,14 +136,14 @@ An *allowed* walk follows your edges from one of your starts to one of your fini
 - A requirement is called too long only if the time that it's said to need is over your limit, and no allowed walk that contains it takes less. That some walk takes just that time is only tested.
 - A requirement is called uncoverable for another reason only if no allowed walk contains it, however long.
 - A walk's `time` is the sum of its steps' times.
-- A walk's `covers` has just the requirements that are in its steps, each once, at the place where it first begins.
+- A walk's `covers` has just the requirements that are in its steps, each once, at the place where it first begins. That includes a walk that stopped early.
 - Every new walk contains a requirement that's in no other new walk, and in none that you submitted. So none can be dropped.
 - A plan's `already_run` is the walks that you submitted, in their order.
-- `plan` fails with `BadOptions` just when an impossible sequence isn't a path in the graph, a submitted walk isn't allowed, or a time or the limit isn't as described above. No call fails with `TooManyPaths` unless you set `search_limit`.
+- `plan` fails with `BadOptions` just when an impossible sequence isn't a path in the graph, a submitted walk doesn't follow your edges from a start or has an impossible sequence, or a time or the limit isn't as described above. No call fails with `TooManyPaths` unless you set `search_limit`.
 
 **Checked on every call,** by an audit that's proved to test these rules. The code that builds the walks isn't proved, so a plan that broke one would panic, and never be returned.
 - Every new walk is allowed, and takes no longer than your limit.
-- Each requirement is either in some walk, new or submitted, or listed as uncoverable, and never both. With the proofs above, that means that a plan misses nothing that an allowed walk within your limit could cover.
+- Each requirement is either in some walk, new or submitted, or listed as uncoverable, and never both. So nothing in a submitted walk's steps is called uncoverable. With the proofs above, it also means that a plan misses nothing that an allowed walk within your limit could cover.
 
 **Where the proofs stop:** They're about calls that return, and don't rule out a panic or a call that never ends. Those about uncoverable requirements rely on the `graph` package's own proved claims, for `from_edges`, `mark_reached` and `shortest_paths`.
 
@@ -146,7 +153,7 @@ An *allowed* walk follows your edges from one of your starts to one of your fini
 - Times alone change no walk, a plan that fits the limit is kept, and no walk has time left for a later one.
 - The order of the lists and the requirements, which NOTES.md gives.
 - Without a time limit, there are as few walks as is said above, for each mix of criteria, and without loops, as few steps.
-- On 200 fixed jobs for each mix, the walks take at most 8% more steps in all than the least for that many walks, and no plan takes twice as many.
+- On 200 fixed jobs for each mix, both with and without walks that stopped early, the walks take at most 8% more steps in all than the least for that many walks, and no plan takes twice as many.
 
 **Only tested by examples:** How many steps the walks take on large graphs, how well they're filled under a time limit, how long planning takes, which graphs `FlowGraph.new` refuses, the details in a `BadOptions`, and just when `search_limit` is reached.
 
