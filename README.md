@@ -131,30 +131,32 @@ Large times or a large limit cost nothing in themselves. But walks are slower to
 ## What's proved, checked and tested
 An *allowed* walk follows your edges from one of your starts to one of your finishes, and has none of your impossible sequences.
 
-**Proved,** for every graph, in terms of the names that you gave:
+**Proved,** for every graph:
 - `edge_pairs` and `prime_paths` list each such path once, and nothing else. So does a plan's `requirements`, for the criteria in `cover`.
-- A requirement is called too long only if the time that it's said to need is over your limit, and no allowed walk that contains it takes less. That some walk takes just that time is only tested.
+- If a requirement is called too long, the time that it `needs` is over your limit, and no allowed walk that contains it takes less.
 - A requirement is called uncoverable for another reason only if no allowed walk contains it, however long.
 - A walk's `time` is the sum of its steps' times.
 - A walk's `covers` has just the requirements that are in its steps, each once, at the place where it first begins. That includes a walk that stopped early.
 - Every new walk contains a requirement that's in no other new walk, and in none that you submitted. So none can be dropped.
 - A plan's `already_run` is the walks that you submitted, in their order.
-- `plan` fails with `BadOptions` just when an impossible sequence isn't a path in the graph, a submitted walk doesn't follow your edges from a start or has an impossible sequence, or a time or the limit isn't as described above. No call fails with `TooManyPaths` unless you set `search_limit`.
+- `plan` fails with `BadOptions` if, and only if, `impossible`, `already_run`, `times` or `time_limit` breaks its rule in the table of options.
+- No call fails with `TooManyPaths` unless you set `search_limit`.
 
 **Checked on every call,** by an audit that's proved to test these rules. The code that builds the walks isn't proved, so a plan that broke one would panic, and never be returned.
 - Every new walk is allowed, and takes no longer than your limit.
 - Each requirement is either in some walk, new or submitted, or listed as uncoverable, and never both. So nothing in a submitted walk's steps is called uncoverable. With the proofs above, it also means that a plan misses nothing that an allowed walk within your limit could cover.
 
-**Where the proofs stop:** They're about calls that return, and don't rule out a panic or a call that never ends. Those about uncoverable requirements rely on the `graph` package's own proved claims, for `from_edges`, `mark_reached` and `shortest_paths`.
+**Where the proofs stop:** They're about calls that return. They don't rule out a panic, and say nothing of how much time or memory a call takes. Those about uncoverable requirements build on proofs in Stet's `graph` package.
 
 **Only tested,** against a slow, plain model on small random graphs:
 - `plan` returns a plan for valid input.
-- The `reason` that a requirement is uncoverable, and that the time that it needs is exactly the least.
-- Times alone change no walk, a plan that fits the limit is kept, and no walk has time left for a later one.
-- The order of the lists and the requirements, which NOTES.md gives.
-- Without a time limit, there are as few walks as is said above, for each mix of criteria, and without loops, as few steps.
-- On 200 fixed jobs for each mix, both with and without walks that stopped early, the walks take at most 8% more steps in all than the least for that many walks, and no plan takes twice as many.
+- An uncoverable requirement has the right `reason`. If it's too long, some allowed walk through it takes just the time that it `needs`.
+- Times alone change no walk, and neither does a limit that the plan already fits.
+- No new walk has time left to go on with the whole of a later one.
+- Paths and requirements come in the order that NOTES.md gives.
+- Without a time limit, a plan has the fewest walks, and if the graph has no loops, the fewest steps. The exception under Calls applies to both, and to the rule on time left.
+- Without a time limit, steps are kept low even with loops. Over a fixed set of small graphs, the plans take at most 8% more steps in all than the least for that many walks, and none takes twice as many.
 
 **Only tested by examples:** How many steps the walks take on large graphs, how well they're filled under a time limit, how long planning takes, which graphs `FlowGraph.new` refuses, the details in a `BadOptions`, and just when `search_limit` is reached.
 
-**Memory is only tested,** on random maps of several hundred pages: a call that goes past `search_limit` takes little, and a plan for a map with hubs takes an amount in proportion to its input and its answer. With a time limit, it's tested on one hub.
+**Memory is only tested,** on random maps of several hundred pages. A call that goes past `search_limit` takes little. Without a time limit, a plan takes memory in proportion to its input and its answer, even if some pages have many links. With a limit, that's tested on just one map, and doesn't hold for all: see REVIEWS.md.
