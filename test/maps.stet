@@ -1,0 +1,34 @@
+// The large maps that the scripts and the benchmarks share.
+
+pub type Edges = List<(Text, Text)>
+
+// Numbers that are the same in any language, so that a map can be described in a bug report.
+type Dice { last: Int = 1 }
+
+fn Dice.below(edit self, bound: Int) -> Int {
+  @last = @last * 48_271 % 2_147_483_647
+  @last % bound
+}
+
+// The pages are numbered from 0. Each links to the next, and to nine at random.
+pub fn site(pages: Int) -> Edges {
+  var edges = Edges(), dice = Dice {}
+  for page in 0..pages {
+    edges.push(("{page}", "{(page + 1) % pages}"))
+    for _ in 0..9 { edges.push(("{page}", "{dice.below(pages)}")) }
+  }
+
+  edges
+}
+
+// Each of a site's pages also links to page 0, and to a page of files that all lead to "done".
+pub fn site_with_downloads(pages: Int, files: Int) -> Edges {
+  var edges = site(pages)
+  for page in 0..pages { edges.extend([("{page}", "0"), ("{page}", "downloads")]) }
+  edges.push(("downloads", "0"))
+  for file in 0..files {
+    edges.extend([("downloads", "file {file}"), ("file {file}", "done")])
+  }
+
+  edges
+}
