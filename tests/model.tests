@@ -141,6 +141,29 @@ pub fn World.prime_paths(self) -> List<Text> {
   simple.filter(path => not simple.any(other => other != path and other.contains(path)))
 }
 
+// Counts the loop-free paths that the search for prime paths tries. It tries them all, except that
+// it only goes where it couldn't come back from once it has used each way in to its first node.
+pub fn World.tried_paths(self) -> Int {
+  var count = 0, newest = @nodes
+  while not newest.is_empty() {
+    count += newest.size
+    newest = newest.flat_map(path => @one_step_longer(path)).filter(path => {
+      first = path[..1]
+      before = path[..path.size - 1]
+      last = path.last_bytes(1)
+      ways_in = @edges.filter(edge => edge.ends_with(first))
+      not before.contains(last)
+        and (@leads(last, first) or ways_in.all(edge => before.contains(edge[..1])))
+    })
+  }
+
+  count
+}
+
+fn World.leads(self, from: Str, to: Str) -> Bool {
+  World { nodes: [], edges: @edges, starts: from, finishes: "" }.reach(to).is_reached
+}
+
 // Puts paths in dictionary order, where nodes rank by their first mention. `key` gives the part of
 // a path that's compared.
 fn World.in_order(self, paths: [Text], key: fn(Str) -> Text) -> List<Text> {

@@ -23,6 +23,21 @@ test "the search stops at its limit" {
   expect triangle.prime_paths(search_limit: 8) fails TooManyPaths { search_limit: 8 }
 }
 
+test "the search is within its limit just when the model's count is" (seed: u64) {
+  var rng = random.new(seed)
+  world = model.random_world(edit rng, 7)
+  tried = world.tried_paths()
+  expect flow_of(world).prime_paths(tried) succeeds
+  expect flow_of(world).prime_paths(tried - 1) fails TooManyPaths { .. }
+}
+
+test "the limit is exact however long the paths are" {
+  size = each(15, 16, 17, 63, 64, 65, 100)
+  ring = FlowGraph.new(List.filled_by(size, n => ("{n}", "{(n + 1) % size}")), ["0"], ["0"])
+  expect ring.prime_paths(size * size).size == size
+  expect ring.prime_paths(size * size - 1) fails TooManyPaths { .. }
+}
+
 test "a long chain takes a short search" {
   chain = FlowGraph.new(List.filled_by(50_000, n => ("{n}", "{n + 1}")), ["0"], ["50000"])
   expect chain.prime_paths(search_limit: 100_001).map(path => path.size) == [50_001]
