@@ -33,7 +33,19 @@ pub fn check_limit(links: Links, search_limit: Size?) fails TooManyPaths {
 
   limit = search_limit else return
   terrain = Terrain.new(links)
-  var trail = Trail.new(links.node_count), tried = 0
+
+  // A long trail is slow to extend, since many of its last node's links may lead back into it. So
+  // the short paths are counted first, and a map with too many paths mostly has too many of those.
+  var longest = 16
+  while check_paths_up_to(longest, terrain, limit) { longest *= 4 }
+}
+
+// Counts only the paths with at most `longest` nodes. Returns whether any had that many.
+fn check_paths_up_to(longest: Int, terrain: Terrain, limit: Size) -> Bool {
+  proved require longest > 1
+
+  links = terrain.links
+  var trail = Trail.new(links.node_count), tried = 0, has_turned_back = false
   for first in 0..links.node_count {
     trail.push(first, proof_only(links))
     while not trail.nodes.is_empty() {
@@ -41,9 +53,16 @@ pub fn check_limit(links: Links, search_limit: Size?) fails TooManyPaths {
 
       if tried == limit { fail TooManyPaths { search_limit: limit } }
       tried += 1
+      if trail.nodes.size == longest {
+        trail.pop(proof_only(links))
+        has_turned_back = true
+      }
+
       trail.advance(terrain)
     }
   }
+
+  has_turned_back
 }
 
 // Tries the loop-free paths from each node, depth first, and keeps those that can't grow at either
@@ -75,12 +94,20 @@ pub fn prime_paths(links: Links) -> List<NodePath> {
 }
 
 // What the search needs to know of the graph.
-type Terrain { links: Links, back_links: Links, regions: List<u32> }
+type Terrain {
+  links: Links,
+  back_links: Links,
+  regions: List<u32>,
+  next_inside: List<List<u32>>,  // For each link, its node's next one that stays in the region.
+}
   claim @back_links.node_count == @links.node_count
   claim every from in 0..@links.node_count {
     every to in 0..@links.node_count { @back_links.has(from, to) == @links.has(to, from) }
   }
   claim runs_downhill(@links, @regions)
+  claim @next_inside.size == @links.node_count and every node, places in @next_inside {
+    skips_only_exits(places, @links.successors(node), @regions, @regions[node])
+  }
 
 // The `graph` package says that its components are numbered this way, but doesn't prove it. With
 // only one region, the search would be slower but still right.
@@ -89,7 +116,23 @@ fn Terrain.new(links: Links) -> Terrain {
 
   var regions = links.to_graph().strongly_connected_components().labels
   if not never_climbs(links, regions) { regions = List.filled(links.node_count, u32(0)) }
-  Terrain { links, back_links: links.reversed(), regions }
+  next_inside = List.filled_by(links.node_count, node => {
+    next_inside_of(links.successors(node), regions, regions[node])
+  })
+
+  Terrain { links, back_links: links.reversed(), regions, next_inside }
+}
+
+// For each successor, returns the place of the next one that's in the region, or else their number.
+fn next_inside_of(successors: [u32], regions: [u32], region: u32) -> List<u32> {
+  claim skips_only_exits(result, successors, regions, region)
+
+  var places = List<u32>()
+  for at in 1..=successors.size {
+    if at == successors.size or regions[successors[at]] == region { places.grow_to(at, u32(at)) }
+  }
+
+  places
 }
 
 // Whether no link leads to a region with a higher number.
@@ -160,6 +203,21 @@ fn Trail.next_choice(edit self, links: Links) -> Int? {
   Int(next)
 }
 
+// Passes over the last node's successors, from its latest choice to the next one in its region.
+fn Trail.skip_exits(edit self, terrain: Terrain) {
+  proved require @fits(terrain.links) and not @nodes.is_empty()
+  spec top = old @nodes.size - 1
+  spec tried = (old self).last_choice(terrain.links, top)
+  claim @fits(terrain.links) and @nodes == old @nodes and tried <= @last_choice(terrain.links, top)
+  claim every skipped in tried + 1..=@last_choice(terrain.links, top) {
+    not terrain.links.has(@nodes[top], skipped)
+      or terrain.regions[skipped] != terrain.regions[@nodes[top]]
+  }
+
+  last = @nodes.size - 1
+  @choices_made[last] = terrain.next_inside[@nodes[last]][@choices_made[last] - 1]
+}
+
 // Whether the trail has all of a node's successors.
 fn Trail.has_all(self, links: Links, node: Int) -> Bool {
   proved require @marks(links.node_count)
@@ -190,8 +248,8 @@ fn Trail.add_prime(self, terrain: Terrain, edit found: List<NodePath>) {
 // Goes on to the next path that could lead to a prime one, or to an empty trail if its first node
 // has no more.
 fn Trail.advance(edit self, terrain: Terrain) {
-  proved require @fits(terrain.links) and not @nodes.is_empty() and @is_fresh_from(@nodes[0])
-  spec since = old @nodes + [0]
+  proved require @fits(terrain.links) and not @nodes.is_empty()
+  spec since = old @nodes + [(old self).last_choice(terrain.links, old @nodes.size - 1) + 1]
   claim @fits(terrain.links) and @is_fresh_from((old @nodes)[0])
   claim skips_no_prime(
     terrain.links,
@@ -218,15 +276,28 @@ fn Trail.advance(edit self, terrain: Terrain) {
 
     proof skip_gap(links, since, @nodes, untried, next)
 
+    if @is_on_trail[next] {
+      proof skip_dead_end(links, terrain.regions, since, @nodes, next)
+      continue
+    }
+
     // A path that leaves the first node's region can't come back for that node's predecessors. If
     // it has missed one, it could always grow at the front, and so leads to nothing prime.
-    if not @is_on_trail[next]
-        and (terrain.regions[next] == terrain.regions[first]
-          or @has_all(terrain.back_links, first)) {
+    is_leaving = terrain.regions[@nodes[@nodes.size - 1]] == terrain.regions[first]
+      and terrain.regions[next] != terrain.regions[first]
+    if not is_leaving or @has_all(terrain.back_links, first) {
       @push(next, proof_only(links))
       return
     }
 
-    proof skip_dead_end(links, terrain.regions, since, @nodes, next)
+    @skip_exits(terrain)
+    proof skip_dead_ends(
+      links,
+      terrain.regions,
+      since,
+      @nodes,
+      next,
+      @last_choice(links, @nodes.size - 1) + 1,
+    )
   }
 }

@@ -70,6 +70,14 @@ spec fn Trail.is_fresh_from(self, first: Int) -> Bool {
   @nodes.is_empty() or (@nodes[0] == first and @choices_made.last() == 0)
 }
 
+// Whether each successor's place is a later one, and none that's between them is in the region.
+spec fn skips_only_exits(places: [u32], successors: [u32], regions: [u32], region: u32) -> Bool {
+  places.size == successors.size and every at, place in places {
+    at < place <= successors.size
+      and every skipped in at + 1..place { regions.get(successors[skipped]) != region }
+  }
+}
+
 // Says which prime path, if any, has these nodes as its stem.
 proof fn primes_of_stem(links: Links, nodes: [Int]) {
   require is_loop_free(links, nodes)
@@ -167,6 +175,34 @@ proof fn skip_dead_end(links: Links, regions: [u32], since: [Int], nodes: [Int],
       } by {
         uses_ways_in_early(links, regions, path, nodes.size, way_in)
       }
+    }
+  }
+}
+
+// Passes over some nodes, each of which is a dead end if the trail's last has a link to it.
+proof fn skip_dead_ends(
+  links: Links,
+  regions: [u32],
+  since: [Int],
+  nodes: [Int],
+  from: Int,
+  to: Int,
+) {
+  require skips_no_prime(links, since, nodes + [from]), nodes.size > 0, from <= to
+  require runs_downhill(links, regions)
+  require every node in from..to {
+    not links.has(nodes[nodes.size - 1], node) or is_dead_end(links, regions, nodes, node)
+  }
+
+  claim skips_no_prime(links, since, nodes + [to])
+  decreases to - from
+
+  if from < to {
+    skip_dead_ends(links, regions, since, nodes, from, to - 1)
+    if links.has(nodes[nodes.size - 1], to - 1) {
+      skip_dead_end(links, regions, since, nodes, to - 1)
+    } else {
+      skip_gap(links, since, nodes, to - 1, to)
     }
   }
 }
