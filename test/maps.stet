@@ -32,3 +32,16 @@ pub fn site_with_downloads(pages: Int, files: Int) -> Edges {
 
   edges
 }
+
+// Each page but the last links to the next, and to some at random of the `reach` that follow it.
+pub fn loop_free(pages: Int, links: Int, reach: Int) -> Edges {
+  var edges = Edges(), dice = Dice {}
+  for page in 0..pages - 1 {
+    edges.push(("{page}", "{page + 1}"))
+    for _ in 0..links {
+      edges.push(("{page}", "{min(pages - 1, page + 1 + dice.below(reach))}"))
+    }
+  }
+
+  edges
+}
