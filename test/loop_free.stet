@@ -1,15 +1,45 @@
 // A large map with no loops gets its fewest walks and steps in seconds.
 
+import random
 import tasks
-import testwalks { FlowGraph, Options }
+import testwalks { Criterion, FlowGraph, Options }
 import ./checks { check, cpu }
 import ./maps
 
-fn main() {
+fn five_thousand_pages() {
   graph = FlowGraph.new(maps.loop_free(5_000, 9, 100), ["0"], ["4999"])
   plan = tasks.isolated(cpu(30s), () => graph.plan(Options { cover: [:edge_pairs] }))
   check(plan.requirements.size == 450_845 and plan.uncoverable.is_empty(), "wrong requirements")
   check(plan.walks.size == 4_963, "it took {plan.walks.size} walks")
   steps = plan.walks.sum(walk => walk.steps.size)
   check(steps == 581_826, "it took {steps} steps")
+}
+
+// Each map has about 150,000 requirements, and may be long or wide. Some have a few pages that link
+// to themselves, and some have impossible sequences.
+fn random_map(edit rng: random.Rng) {
+  links = [3, 6, 12][rng.below(3)]
+  criterion = [Criterion.edges, :edge_pairs][rng.below(2)]
+  pages = 150_000 / if criterion is :edges { links } else { links * links }
+  var edges = maps.loop_free(pages, links - 1, [30, 100, 1_000][rng.below(3)])
+  if rng.below(3) == 0 {
+    for page in 0..pages by 20 { edges.push(("{page}", "{page}")) }
+  }
+
+  graph = FlowGraph.new(edges, ["0"], ["{pages - 1}"])
+  var options = Options { cover: [criterion] }
+  if rng.below(3) == 0 {
+    options.impossible = graph.edge_pairs().chunks(200).map(some_pairs => some_pairs[0])
+  }
+
+  _ = tasks.isolated(cpu(10s), () => graph.plan(options))
+}
+
+fn main() {
+  five_thousand_pages()
+  for seed in 0..8 {
+    Console.print("seed {seed}")
+    var rng = random.new(u64(seed))
+    random_map(edit rng)
+  }
 }
