@@ -1,104 +1,136 @@
 // Decides how many walks there are, and which regions of the maze each goes through.
 //
 // A region is a strongly connected component, so one walk can cover all that's in it, but can't
-// come back once it has left. Each region that has a goal is assigned to one walk, by a
-// minimum-cost flow in which a unit is a walk. The region gets two gates: a unit has to arrive at
-// the first from outside, and one sets out from the second by any of the region's exits. Between
-// the gates of two regions, a unit may go to the maze's end and begin again, which adds a walk.
+// come back once it has left. The walks are a minimum-cost flow between the maze's forks. A unit
+// goes from the beginning to the end, and round again for each further walk.
+//
+// Each region that has a goal gets a pipe that has to carry a unit. That pipe stands for its tour,
+// and runs between two gates: a unit arrives at the first from outside, and sets out from the
+// second by any of the region's exits. Without loops, most regions are a single state with one way
+// in. Those need no gates, since the way in can be that pipe, and this keeps the flow small.
 
 import graph { Components, Network }
+import ./forks { Forks }
 import ./tracker { Maze }
 
-// One state of a walk. After a stop that tours its region, the next is in another region, and isn't
-// always one move away.
-pub data Stop { state: Int, tours_region: Bool }
+// One state of a walk. After a stop that tours its region, the next isn't always one move away.
+pub data Stop { state: u32, tours_region: Bool }
 
-// The states and then the gates are the flow's nodes, and the source and the sink come last.
-type Layout { state_count: Size, wanted: Set<Int> }
-
-fn Layout.gate_in(self, region: Int) -> Int? { @state_count + 2 * (try @wanted.position(region)) }
-
-fn Layout.gate_out(self, region: Int) -> Int? { (try @gate_in(region)) + 1 }
-
-fn Layout.source(self) -> Size { @state_count + 2 * @wanted.size }
-
-fn Layout.sink(self) -> Size { @source() + 1 }
+// A unit that goes through a pipe makes its stop, if it has one.
+data Pipe { from: u32, to: u32, stop: Stop? = none, is_required: Bool = false }
 
 // Returns the fewest walks that tour each wanted region once. Those regions have to be usable.
 pub fn outlines(maze: Maze, regions: Components, wanted: Set<Int>) -> List<List<Stop>> {
-  layout = Layout { state_count: maze.moves.node_count, wanted }
-  pipes = pipes_for(maze, regions, layout)
-  network = Network.from_edges(layout.sink() + 1, pipes.map(pipe => (pipe.from, pipe.to)))
-    else panic("the flow has more than 2^30 nodes or edges")
-
-  capacities = pipes.map(pipe => u32(pipe.capacity))
-  costs = pipes.map(pipe => u32(pipe.cost))
-  flow = network.min_cost_flow(layout.source(), layout.sink(), capacities, costs, wanted.size)
-  var units = take flow.edge_flows, found = List<List<Stop>>()
-  while follow_unit(network, edit units, maze.end) is not none {
-    var stops = List<Stop>(), at = maze.begin
-    loop {
-      next = follow_unit(network, edit units, at) else panic("a unit only stops at a gate")
-      if next == maze.end { break }
-      if next < layout.state_count {
-        stops.push(Stop { state: next, tours_region: false })
-        at = next
-        continue
-      }
-
-      entrance = maze.moves.successors(at)
-          .first_where(state => layout.gate_in(regions.labels[state]) == next)
-        else panic("a pipe to a gate stands for a move into its region")
-
-      stops.push(Stop { state: entrance, tours_region: true })
-      at = follow_unit(network, edit units, next + 1) else panic("a unit sets out from each gate")
-    }
-
-    found.push(stops)
+  Plumbing { node_count, pipes, .. } = Plumbing.new(maze, regions, wanted)
+  var units = cheapest_flow(node_count, pipes, maze)
+  var leaving = List.filled(node_count, List<u32>())
+  for number, pipe in reverse pipes {
+    if units[number] > 0 { leaving[pipe.from].push(u32(number)) }
   }
 
-  found
+  List.filled_by(units[0], _ => {
+    var stops = List<Stop>(), at = pipes[0].to
+    loop {
+      number = leaving[at].last() else panic("as many units leave a node as come to it")
+      units[number] -= 1
+      if units[number] == 0 { _ = leaving[at].pop() }
+      at = pipes[number].to
+      if at == pipes[0].from { return stops }
+      if pipes[number].stop is some(stop) { stops.push(stop) }
+    }
+  })
 }
 
-data Pipe { from: Int, to: Int, capacity: Int, cost: Int }
+// The flow's nodes are the forks, and then the gates. The first pipe goes from the maze's end to
+// its beginning.
+type Plumbing { node_count: Size, pipes: List<Pipe>, gates: Map<u32, u32> = Map() }
 
-fn pipes_for(maze: Maze, regions: Components, layout: Layout) -> List<Pipe> {
-  // There are never more units than this.
-  capacity = layout.wanted.size
+fn Plumbing.new(maze: Maze, regions: Components, wanted: Set<Int>) -> Plumbing {
+  // If a state on a loop shared its fork with one that isn't, a tour could lead to its own
+  // entrance.
+  forks = Forks.new(maze.moves, state => maze.moves.is_on_cycle(regions, state))
+  var region_at: List<u32?> = List.filled(forks.moves.node_count, none)  // Of any usable state.
+  for state, fork in forks.after {
+    if maze.is_usable(state) { region_at[fork] = regions.labels[state] }
+  }
+
+  // A region with a loop has a way in from itself as well.
+  var ways_in = List.filled(regions.count, u32(0))
+  for fork, region in region_at {
+    if region is none { continue }
+    for state in forks.moves.successors(fork) { ways_in[regions.labels[state]] += 1 }
+  }
+
+  restart = Pipe { from: forks.after[maze.end], to: forks.after[maze.begin] }
+  var plumbing = Plumbing { node_count: forks.moves.node_count, pipes: [restart] }
+  for region in wanted {
+    if ways_in[region] > 1 { plumbing.add_gates(u32(region), forks, regions) }
+  }
+
+  for fork, found in region_at {
+    region = found else continue
+    for state in forks.moves.successors(fork) {
+      if not maze.is_usable(state) { continue }
+      next = regions.labels[state]
+      plumbing.pipes.push(Pipe {
+        from: u32(fork),
+        to: forks.after[state],
+        stop: Stop { state, tours_region: false },
+        is_required: ways_in[next] == 1 and wanted.has(Int(next)),
+      })
+
+      if next != region and plumbing.gates.get(next) is some(gate) {
+        stop = Stop { state, tours_region: true }
+        plumbing.pipes.push(Pipe { from: u32(fork), to: gate, stop })
+      }
+    }
+  }
+
+  plumbing
+}
+
+fn Plumbing.add_gates(edit self, region: u32, forks: Forks, regions: Components) {
+  gate = u32(@node_count)
+  @node_count += 2
+  @gates[region] = gate
+  @pipes.push(Pipe { from: gate, to: gate + 1, is_required: true })
+  for fork in Set.of(regions.members(region).map(state => forks.after[state])) {
+    if forks.moves.successors(fork).any(state => regions.labels[state] != region) {
+      @pipes.push(Pipe { from: gate + 1, to: fork })
+    }
+  }
+}
+
+// Returns how many units go through each pipe. The required units are placed first. That leaves
+// some nodes with too many and others with too few, and the rest of the flow evens them out.
+fn cheapest_flow(node_count: Size, pipes: [Pipe], maze: Maze) -> List<u32> {
+  var surplus = List.filled(node_count, 0)
+  for pipe in pipes {
+    if not pipe.is_required { continue }
+    surplus[pipe.from] -= 1
+    surplus[pipe.to] += 1
+  }
+
+  source = node_count
+  sink = source + 1
+  total = surplus.sum(units => max(units, 0))
+  var ends = pipes.map(pipe => (Int(pipe.from), Int(pipe.to)))
+  var capacities = List.filled(pipes.size, u32(total))
+  for node, units in surplus {
+    if units == 0 { continue }
+    ends.push(if units > 0 { (source, node) } else { (node, sink) })
+    capacities.push(u32(units.abs()))
+  }
+
+  var costs = List.filled(ends.size, u32(0))
+  for number, pipe in pipes {
+    if pipe.stop is some(stop) { costs[number] = maze.steps_at(stop.state) }
+  }
 
   // No route has as many steps as there are states, so no saving in steps is worth another walk.
-  var pipes: List<Pipe> = [
-    Pipe { from: maze.end, to: maze.begin, capacity, cost: layout.state_count },
-  ]
-  for from in 0..layout.state_count {
-    if not maze.is_usable(from) { continue }
-    cost = Int(maze.steps_at(from))
-    for to in maze.moves.successors(from) {
-      if not maze.is_usable(to) { continue }
-      pipes.push(Pipe { from, to, capacity, cost })
-      if regions.labels[from] == regions.labels[to] { continue }
-      if layout.gate_in(regions.labels[to]) is some(gate) {
-        pipes.push(Pipe { from, to: gate, capacity, cost })
-      }
-
-      if layout.gate_out(regions.labels[from]) is some(gate) {
-        pipes.push(Pipe { from: gate, to: from, capacity, cost: 0 })
-      }
-    }
-  }
-
-  for gate_in in layout.state_count..layout.source() by 2 {
-    pipes.push(Pipe { from: gate_in, to: layout.sink(), capacity: 1, cost: 0 })
-    pipes.push(Pipe { from: layout.source(), to: gate_in + 1, capacity: 1, cost: 0 })
-  }
-
-  pipes
-}
-
-// Uses up one of the units that leave a node, and returns where it goes.
-fn follow_unit(network: Network, edit units: List<u32>, from: Int) -> Int? {
-  pipes = network.out_edges(from)
-  choice = try pipes.find_where(pipe => units[pipe] > 0)
-  units[pipes[choice]] -= 1
-  Int(network.successors(from)[choice])
+  costs[0] = u32(maze.moves.node_count)
+  network =
+    Network.from_edges(sink + 1, ends) else panic("the flow has more than 2^30 nodes or edges")
+  flow = network.min_cost_flow(source, sink, capacities, costs, total)
+  List.filled_by(pipes.size, number => flow.edge_flows[number] + u32(pipes[number].is_required))
 }

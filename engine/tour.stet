@@ -38,8 +38,8 @@ pub fn walks(course: Course, goals: [NodePath]) -> List<NodePath> {
         states.extend(route[1..])
       }
 
-      exit = stops.get(at + 1)?.state else maze.end
-      states.append(way_out(maze, compass.moves, edit search, states[states.size - 1], u32(exit)))
+      exit = stops.get(at + 1)?.state else u32(maze.end)
+      states.append(way_out(maze, compass.moves, edit search, states[states.size - 1], exit))
     }
 
     nodes_of(states, tracker)
