@@ -45,3 +45,16 @@ pub fn loop_free(pages: Int, links: Int, reach: Int) -> Edges {
 
   edges
 }
+
+// A list links to its pages, which all lead to "done". One long way goes from there to the list.
+pub fn list_with_way_back(pages: Int, way_back: Int) -> Edges {
+  var edges = Edges()
+  for page in 0..pages {
+    edges.extend([("list", "page {page}"), ("page {page}", "done")])
+  }
+
+  edges.push(("done", "0"))
+  for step in 1..way_back { edges.push(("{step - 1}", "{step}")) }
+  edges.push(("{way_back - 1}", "list"))
+  edges
+}

@@ -70,6 +70,17 @@ test "what fits is covered though it's part of what doesn't, and the other reaso
   expect blocked(one) == blocked(two)[..1] + [("sf", :too_long(2))] + blocked(two)[1..]
 }
 
+test "a long way back is taken only if there's time for it" {
+  graph = flow("la ad lb bd lc cd d0 01 12 23 34 45 56 67 78 89 9l", "l", "d")
+  short = graph.plan(Options { cover: [:edges], time_limit: 15 })
+  expect timed_walks(short) == "lad=3 lbd=3 lcd=3"
+  expect short.uncoverable.map(each => each.reason) == List.filled(11, Obstacle.too_long(16))
+
+  long = graph.plan(Options { cover: [:edges], time_limit: 16 })
+  expect long.uncoverable.is_empty()
+  expect long.walks.map(walk => walk.time).sorted() == [3, 16]
+}
+
 const shop_links = """
   home search item cart login
   login home forgot login
