@@ -101,14 +101,26 @@ fn random_shop(edit rng: random.Rng, pages: Size) -> Job {
   Job { edges, options: Options { cover, impossible } }
 }
 
+// Allows 500 bytes for each edge, and each step of an impossible sequence, a requirement or a walk.
+// A time limit doubles that, since its searches keep more for each state.
+fn check_memory(job: Job, start: Text, finish: Text) {
+  graph = FlowGraph.new(job.edges, [start], [finish])
+  plan = graph.plan(job.options)
+  paths = job.options.impossible + plan.requirements + plan.walks.map(walk => walk.steps)
+  bytes = if job.options.time_limit is none { 500 } else { 1_000 }
+  memory = bytes * (job.edges.size + paths.sum(path => path.size))
+  expect tasks.isolated(tasks.Limits { memory }, () => graph.plan(job.options)) == plan
+}
+
 test "a plan's memory follows the size of its input and its answer, whatever the hubs" (seed: u64) {
   var rng = random.new(seed)
-  job = random_shop(edit rng, 600 + rng.below(200))
-  shop = FlowGraph.new(job.edges, ["list 0"], ["list 0"])
-  plan = shop.plan(job.options)
-  paths = job.options.impossible + plan.requirements + plan.walks.map(walk => walk.steps)
-  memory = 500 * (job.edges.size + paths.sum(path => path.size))
-  expect tasks.isolated(tasks.Limits { memory }, () => shop.plan(job.options)) == plan
+  check_memory(random_shop(edit rng, 600 + rng.below(200)), "list 0", "list 0")
+}
+
+test "so does a limited plan's" (seed: u64) {
+  var rng = random.new(seed), job = random_shop(edit rng, 600 + rng.below(200))
+  job.options.time_limit = 3 + rng.below(100)
+  check_memory(job, "list 0", "list 0")
 }
 
 test "a limited plan for a hub takes little memory, however large the numbers" {
@@ -118,4 +130,41 @@ test "a limited plan for a hub takes little memory, however large the numbers" {
   options = Options { cover: [:edges], times, time_limit: 1_000 * (time + 1) + 1 }
   plan = tasks.isolated(megabytes(16), () => site.plan(options))
   expect plan.walks.map(walk => walk.steps.size) == [2_001, 2_001]
+}
+
+// Two lists have as many pages each, which lead to the finish. The only way on from the first
+// list's pages is a long corridor, which goes to either list. So the fewest walks go down it once
+// for each page. There may be time to do that once or not at all, or it may already have been run.
+fn random_corridor(edit rng: random.Rng, pages: Size) -> Job {
+  var edges: List<(Text, Text)> = [
+    ("start", "a"),
+    ("start", "b"),
+    ("a end", "finish"),
+    ("b end", "finish"),
+  ]
+  for list in ["a", "b"] {
+    for page in 0..pages {
+      edges.extend([(list, "{list} {page}"), ("{list} {page}", "{list} end")])
+    }
+  }
+
+  to: Text = if rng.below(2) == 0 { "a" } else { "b" }
+  corridor: Steps = ["a end"] + List.filled_by(pages, step => "{step}") + [to]
+  for at in 1..corridor.size { edges.push((corridor[at - 1], corridor[at])) }
+  var options = Options { cover: [:edges], time_limit: 5 + rng.below(pages) }
+  if rng.below(2) == 0 { options.already_run = [["start", "a", "a 0"] + corridor] }
+  if rng.below(3) == 0 {
+    // The corridor fits only if it begins with the one quick page.
+    options.times = List.filled_by(pages - 1, page => ("a {page + 1}", 1_000))
+    options.time_limit = 1_010
+  }
+
+  // With this in the middle of an impossible sequence, some walks could turn out to be spare.
+  if rng.below(2) == 0 { options.impossible = [["start", "a", "a 1", "a end", "0"]] }
+  Job { edges, options }
+}
+
+test "a limited plan's memory follows its own answer, and not the one without a limit" (seed: u64) {
+  var rng = random.new(seed)
+  check_memory(random_corridor(edit rng, 600 + rng.below(200)), "start", "finish")
 }
