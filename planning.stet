@@ -174,15 +174,8 @@ fn FlowGraph.draft(self, options: Options) -> Plan {
   for blocked in uncoverable { is_open[blocked.requirement] = false }
 
   goals = survey.goals(requirements, is_open, tracker)
-  var walks = tour.walks(course, goals)
+  walks = tour.walks(course, goals, options.time_limit)
     .map(path => @described(path, course, requirements, names, tracker, asked))
-
-  // A spare walk won't be in the plan, so it doesn't matter whether it fits.
-  if options.time_limit is some(limit)
-      and without_spares(walks, already_run).any(walk => walk.time > limit) {
-    walks = tour.walks_within(course, goals, limit)
-      .map(path => @described(path, course, requirements, names, tracker, asked))
-  }
 
   listed = @listed(requirements, proof_only(options.cover))
   proof only_spelling(self, requirements, listed, names)

@@ -19,26 +19,44 @@ pub data Stop { state: u32, tours_region: Bool }
 // A unit that goes through a pipe makes its stop, if it has one.
 data Pipe { from: u32, to: u32, stop: Stop? = none, is_required: Bool = false }
 
-// Returns the fewest walks that tour each wanted region once. Those regions have to be usable.
-pub fn outlines(maze: Maze, regions: Components, wanted: Set<Int>) -> List<List<Stop>> {
-  Plumbing { node_count, pipes, .. } = Plumbing.new(maze, regions, wanted)
-  var units = cheapest_flow(node_count, pipes, maze)
+// Gives each walk's stops in turn, since all of them together can be far larger than the maze.
+pub type Outlines {
+  pipes: List<Pipe>,
+  units: List<u32>,          // How many walks have still to go through each pipe.
+  leaving: List<List<u32>>,  // For each node, the pipes from it that still have any.
+}
+
+// Finds the fewest walks that tour each wanted region once. Those regions have to be usable.
+pub fn Outlines.new(maze: Maze, regions: Components, wanted: Set<Int>) -> Outlines {
+  Plumbing { node_count, pipes, .. } = take Plumbing.new(maze, regions, wanted)
+  units = cheapest_flow(node_count, pipes, maze)
   var leaving = List.filled(node_count, List<u32>())
   for number, pipe in reverse pipes {
     if units[number] > 0 { leaving[pipe.from].push(u32(number)) }
   }
 
-  List.filled_by(units[0], _ => {
-    var stops = List<Stop>(), at = pipes[0].to
+  Outlines { pipes, units, leaving }
+}
+
+// Returns the stops that any of the remaining walks make.
+pub fn Outlines.all_stops(self) -> List<Stop> {
+  @leaving.flat_map(numbers => numbers.filter_map(number => @pipes[number].stop))
+}
+
+pub Outlines is Iterator {
+  fn next(edit self) -> List<Stop>? {
+    if @units[0] == 0 { return none }
+    @units[0] -= 1
+    var stops = List<Stop>(), at = @pipes[0].to
     loop {
-      number = leaving[at].last() else panic("as many units leave a node as come to it")
-      units[number] -= 1
-      if units[number] == 0 { _ = leaving[at].pop() }
-      at = pipes[number].to
-      if at == pipes[0].from { return stops }
-      if pipes[number].stop is some(stop) { stops.push(stop) }
+      number = @leaving[at].last() else panic("as many units leave a node as come to it")
+      @units[number] -= 1
+      if @units[number] == 0 { _ = @leaving[at].pop() }
+      at = @pipes[number].to
+      if at == @pipes[0].from { return stops }
+      if @pipes[number].stop is some(stop) { stops.push(stop) }
     }
-  })
+  }
 }
 
 // The flow's nodes are the forks, and then the gates. The first pipe goes from the maze's end to

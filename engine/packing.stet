@@ -6,16 +6,15 @@
 
 part of tour
 
-// Every goal has to be in some allowed walk that's within the limit, and none may be part of
-// another.
-pub fn walks_within(course: Course, goals: [NodePath], limit: Int) -> List<NodePath> {
-  proved require goals.all_distinct(goal => goal)
-
-  tracker = Tracker.new(course, goals)
-  maze = tracker.maze(course)
-  timing = tracker.timing(course)
-  regions = maze.moves.strongly_connected_components()
-  var checklist = Checklist.new(tracker, maze, regions, goals.size), found = List<NodePath>()
+// Returns each walk's states.
+fn packed(
+  maze: Maze,
+  regions: Components,
+  goals: Checklist,
+  timing: Timing,
+  limit: Int,
+) -> List<List<Int>> {
+  var checklist = copy goals, found = List<List<Int>>()
   var front = Side.new(maze.moves.reversed(), regions, timing.times, timing.from_begin)
   var back = Side.new(maze.moves, regions, timing.times, timing.to_end)
   for (seed, time) in seeds(checklist, timing, limit) {
@@ -35,7 +34,7 @@ pub fn walks_within(course: Course, goals: [NodePath], limit: Int) -> List<NodeP
 
     states = front.completed().reversed() + back.completed()[1..]
     for state in states { checklist.visit(state) }
-    found.push(nodes_of(states, tracker))
+    found.push(states)
   }
 
   found

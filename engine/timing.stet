@@ -9,14 +9,18 @@ pub fn Tracker.timing(self, course: Course) -> Timing {
   claim @is_timed(course, result)
 
   begin = @begin()
-  times = List.filled_by(begin + 2, state => {
-    if state < @state_count() { course.times[@node_of(state)] } else { 0 }
-  })
-
+  times = @state_times(course)
   var edges = @allowed_moves(course)
   from_begin = quickest_routes(edges, begin, times)
   turn_round(edit edges)
   Timing { times, from_begin, to_end: quickest_routes(edges, begin + 1, times) }
+}
+
+// How long each of the maze's states takes. Only the tracker's states are at a node.
+pub fn Tracker.state_times(self, course: Course) -> List<u32> {
+  List.filled_by(@begin() + 2, state => {
+    if state < @state_count() { course.times[@node_of(state)] } else { 0 }
+  })
 }
 
 // The time of the quickest allowed walk through a state, if there's one.

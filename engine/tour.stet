@@ -6,44 +6,81 @@ part packing
 import graph { Components, Graph, Search, ShortestPaths, Step }
 import ./compass { Compass }
 import ./links { NodePath }
-import ./outline { Stop }
+import ./outline { Outlines }
 import ./scout { Scout }
 import ./tracker { Course, Maze, Timing, Tracker }
 
-// Every goal has to be coverable, and none may be part of another.
-pub fn walks(course: Course, goals: [NodePath]) -> List<NodePath> {
+// Every goal has to be in some allowed walk that's within the limit, and none may be part of
+// another.
+pub fn walks(course: Course, goals: [NodePath], limit: Int?) -> List<NodePath> {
   proved require goals.all_distinct(goal => goal)
 
   tracker = Tracker.new(course, goals)
   maze = tracker.maze(course)
   regions = maze.moves.strongly_connected_components()
-  var checklist = Checklist.new(tracker, maze, regions, goals.size)
-  outlines = outline.outlines(maze, regions, Set.of(checklist.homes))
+  checklist = Checklist.new(tracker, maze, regions, goals.size)
+  times = tracker.state_times(course)
+  routes = toured(maze, regions, checklist, times, limit else Int.max_value())
+    else packed(maze, regions, checklist, tracker.timing(course), limit else panic("all tours fit"))
+  routes.map(states => nodes_of(states, tracker))
+}
+
+// Returns the states of each of the fewest walks. Those that are over the limit are left out, and
+// it returns none if the rest don't cover every goal.
+fn toured(
+  maze: Maze,
+  regions: Components,
+  goals: Checklist,
+  times: [u32],
+  limit: Int,
+) -> List<List<Int>>? {
+  outlines = Outlines.new(maze, regions, Set.of(goals.homes))
+  var checklist = copy goals, kept = copy goals, found = List<List<Int>>()
 
   // No tour needs to visit what a walk will pass anyway.
-  for stops in outlines {
-    for stop in stops { checklist.visit(stop.state) }
-  }
+  for stop in outlines.all_stops() { checklist.visit(stop.state) }
 
   var compass = Compass.new(inside(maze.moves, regions), maze.first_junction)
   var search = Search.new(maze.moves.node_count)
-  outlines.map(stops => {
-    var states = List<Int>()
+  for stops in take outlines {
+    var walk = Draft { time_left: limit }
     for at, stop in stops {
-      states.push(stop.state)
+      walk.add([stop.state], times)
       if not stop.tours_region { continue }
       while checklist.left_in[regions.labels[stop.state]] > 0 {
-        route = compass.route(states[states.size - 1], state => checklist.is_wanted(state))
+        if walk.is_over_limit() and not goals.may_have_spares { return none }
+        route = compass.route(walk.tip(), state => checklist.is_wanted(state))
         for state in route { checklist.visit(state) }
-        states.extend(route[1..])
+        walk.add(route[1..], times)
       }
 
       exit = stops.get(at + 1)?.state else u32(maze.end)
-      states.append(way_out(maze, compass.moves, edit search, states[states.size - 1], exit))
+      walk.add(way_out(maze, compass.moves, edit search, walk.tip(), exit), times)
     }
 
-    nodes_of(states, tracker)
-  })
+    if not walk.is_over_limit() {
+      for state in walk.states { kept.visit(state) }
+      found.push(take walk.states)
+    } else if not goals.may_have_spares {
+      return none
+    }
+  }
+
+  if kept.is_covered.has(false) { none } else { found }
+}
+
+// A walk that's being built. One that's over the limit may go on for far longer than the whole of a
+// limited plan, so it keeps only its latest state.
+type Draft { states: List<Int> = [], time_left: Int }
+
+fn Draft.is_over_limit(self) -> Bool { @time_left < 0 }
+
+fn Draft.tip(self) -> Int { @states[@states.size - 1] }
+
+fn Draft.add(edit self, states: [Int], times: [u32]) {
+  @states.extend(states)
+  @time_left -= states.sum(state => Int(times[state]))
+  if @is_over_limit() { @states.remove_range(0, @states.size - 1) }
 }
 
 fn nodes_of(states: [Int], tracker: Tracker) -> NodePath {
@@ -78,6 +115,10 @@ type Checklist {
   homes: List<Int>,     // For each goal, the region whose tour has to cover it.
   is_covered: List<Bool>,
   left_in: List<Int>,  // For each region, how many uncovered goals have their home there.
+
+  // Whether some goal can be covered away from its home. If not, each of the fewest walks is
+  // needed.
+  may_have_spares: Bool,
 }
 
 // A goal only has several usable states if it's in the middle of an impossible sequence. Then any
@@ -85,18 +126,21 @@ type Checklist {
 fn Checklist.new(tracker: Tracker, maze: Maze, regions: Components, goal_count: Size) -> Checklist {
   var goal_at: List<Int?> = List.filled(maze.moves.node_count, none)
   var first_states: List<Int?> = List.filled(goal_count, none)
+  var may_have_spares = false
   for state in 0..tracker.state_count() {
     if not maze.is_usable(state) { continue }
     for goal in tracker.matches(state) {
       goal_at[state] = goal
-      if first_states[goal] is none { first_states[goal] = state }
+      first = first_states[goal] else state
+      first_states[goal] = first
+      if regions.labels[first] != regions.labels[state] { may_have_spares = true }
     }
   }
 
   homes = first_states.map(state => Int(regions.labels[state else panic("each goal is coverable")]))
   var left_in = List.filled(regions.count, 0)
   for home in homes { left_in[home] += 1 }
-  Checklist { goal_at, homes, is_covered: List.filled(goal_count, false), left_in }
+  Checklist { goal_at, homes, is_covered: List.filled(goal_count, false), left_in, may_have_spares }
 }
 
 fn Checklist.is_wanted(self, state: Int) -> Bool {

@@ -196,6 +196,20 @@ test "if the plan without a limit fits, it's the plan" (seed: u64) {
   expect flow_of(world).plan(Options { ..options, time_limit }) == unlimited
 }
 
+// The tour sends one walk through the slow "x", for an edge that another turns out to cover.
+test "a walk that's over the limit doesn't matter if it's spare" {
+  graph = flow("sf sx xa sq qa ab bf be", "s", "f")
+  options = Options {
+    cover: [:edges],
+    impossible: sequences("qabe"),
+    already_run: sequences("sxa"),
+    times: [("x", 10)],
+  }
+
+  expect walks_of(graph.plan(options)) == ["sf", "sqabf"]
+  expect graph.plan(Options { ..options, time_limit: 5 }) == graph.plan(options)
+}
+
 // The usual plan is kept if it fits, so this has the same exception as its fewest walks.
 test "no walk has time left to go on with the whole of a later one" (seed: u64) {
   Job { world, options, .. } = random_job(seed)
