@@ -58,3 +58,16 @@ pub fn list_with_way_back(pages: Int, way_back: Int) -> Edges {
   edges.push(("{way_back - 1}", "list"))
   edges
 }
+
+// Page 0 leads to an archive, whose pages each link to the next and back to page 0.
+pub fn archive(pages: Int) -> Edges {
+  var edges: Edges = [("0", "archive 0")]
+  for page in 1..pages { edges.push(("archive {page - 1}", "archive {page}")) }
+  for page in 0..pages { edges.push(("archive {page}", "0")) }
+  edges
+}
+
+// One page in ten takes ten minutes, and the rest take seconds.
+pub fn a_few_slow(pages: Int) -> List<(Text, Int)> {
+  List.filled_by(pages, page => ("{page}", if page % 10 == 0 { 600 } else { 1 + page % 7 }))
+}
