@@ -1,8 +1,8 @@
 // Builds walks that cover a list of goals, within a time limit.
 //
 // A walk begins as the quickest one through an uncovered goal, which is its *seed*. It then grows
-// at both ends, by the nearest goal that leaves time to get to a start or a finish, until none
-// does.
+// at both ends, by the goal that the scout finds nearest of those that leave time to get to a start
+// or a finish, until none does.
 
 part of tour
 
@@ -78,7 +78,7 @@ fn Side.tip(self) -> Int { @states[@states.size - 1] }
 
 fn Side.time_to_end(self) -> Int { @ways_out.cost(@tip()) else panic("the tip is usable") }
 
-// Goes on to the nearest goal that adds no more than `spare` to the walk's time, and returns the
+// Goes on to a near goal that adds no more than `spare` to the walk's time, and returns the
 // time that's then spare. It returns none if there's no such goal.
 fn Side.grow(edit self, range: Range, spare: Int, edit checklist: Checklist) -> Int? {
   from = @tip()

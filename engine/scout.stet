@@ -2,155 +2,219 @@
 //
 // Like the compass, this keeps lower bounds from one search to the next, so as not to keep crossing
 // what's been covered. But the compass would go round a quick loop a million times before it tried
-// a slow node. Each search here is an A*, which looks at a state once, whatever the times are.
+// a slow node. Each search here is an A* between forks, whose work doesn't grow with the times.
+//
+// The nearest goal can be costly to find even with exact bounds, if many nearer ones are too slow.
+// So the scout has only so much patience, and then settles for a goal that's near.
 
-import graph { Graph }
+part bounds
+
+import graph { Graph, Network }
+import ./forks { Forks }
 
 // This stands for there being no route. No walk that fits in memory could take as long.
 const no_route = 1 << 61
 
-// A state with more moves than this has them split, so that a search needn't try them all.
+// A fork with more moves than this has them split, so that a search needn't try them all.
 const most_moves = 32
 
+// Patience is counted in the forks that a search looks at in vain. Each route earns some, and the
+// easy ones save it up for the hard ones.
+const patience_per_route = 10
+const least_patience = 64
+
 pub type Scout {
-  state_count: Size,
-  moves: Graph,  // Its nodes are the states, and then the halves of those that were split.
-  marks: List<Mark>,
+  times: List<u32>,
+  to_end: List<Int>,
+  after: List<u32>,  // The fork that each state leads to.
+  moves: List<Move>,
+  first_moves: List<u32>,  // Where each fork's moves begin, and then where the last one's end.
+  ways_in: Network,        // The moves backwards, by the same numbers.
+  marks: List<Mark>,       // For the forks, and then the halves of those that were split.
+  patience: Int = 0,
+  waste: Int = 0,  // How many forks have been looked at in vain since the last survey.
 }
 
-// What's known of a state. The bounds count from when a walk arrives at it.
+// A move goes through a state to its fork, or else to one half of a fork that was split.
+data Move { fork: u32, state: u32 = no_state, time: u32 = 0, may_be_goal: Bool = false }
+
+const no_state = u32.max_value()
+
+// What's known of a fork. The bounds count from when a walk arrives at it.
 type Mark {
-  time: u32,
   nearest: Nearest,
-  via_goal: Int,            // No walk ends sooner than this, if it passes a goal on its way.
-  arrival: Int = no_route,  // When the search that's under way gets here, and from where.
+  via_goal: Int,  // No walk ends sooner than this, if it passes a goal on its way.
+
+  // When the search that's under way gets here, from which fork, by which move, and in how many.
+  arrival: Int = no_route,
   previous: u32 = 0,
-}
-
-// No goal is reached sooner than `to_goal`, and no walk that reaches one that soon ends sooner than
-// `to_end`. The second lets a search pass over a hub's pages that are all near, but too slow.
-data Nearest { to_goal: Int, to_end: Int }
-
-Nearest is Ordered
-
-fn Mark.new(time: u32, to_end: Int) -> Mark {
-  to_goal = if to_end == no_route { no_route } else { 0 }
-  Mark { time, nearest: Nearest { to_goal, to_end }, via_goal: to_end }
+  move: u32 = 0,
+  depth: u32 = 0,
 }
 
 // `time_to_end` gives the least time in which a walk can end, from when it arrives at a state.
 pub fn Scout.new(moves: Graph, times: [u32], time_to_end: fn(Int) -> Int?) -> Scout {
-  var marks =
-    List.filled_by(times.size, state => Mark.new(times[state], time_to_end(state) else no_route))
-  split = with_few_moves(moves)
-  marks.grow_to(split.node_count, Mark.new(0, 0))
-  Scout { state_count: times.size, moves: split, marks }
-}
-
-fn with_few_moves(moves: Graph) -> Graph {
-  var split = Graph.new(), halves = List<List<u32>>()
-  while split.node_count < moves.node_count + halves.size {
-    at = split.node_count
-    row = if at < moves.node_count {
-      copy moves.successors(at)
+  forks = Forks.new(moves, _ => false)
+  to_end = List.filled_by(times.size, state => time_to_end(state) else no_route)
+  var split = List<Move>(), first_moves: List<u32> = [0], marks = List<Mark>()
+  var halves = List<List<u32>>(), backwards = List<(Int, Int)>()
+  while marks.size < forks.moves.node_count + halves.size {
+    at = marks.size
+    row = if at < forks.moves.node_count {
+      forks.moves.successors(at).filter(state => to_end[state] < no_route)
     } else {
-      replace(edit halves[at - moves.node_count], [])
+      replace(edit halves[at - forks.moves.node_count], [])
     }
 
     if row.size <= most_moves {
-      for to in row { split.add(to) }
+      for state in row {
+        split.push(Move { fork: forks.after[state], state, time: times[state], may_be_goal: true })
+      }
     } else {
       for half in row.chunks(row.size.ceil_div(2)) {
-        split.add(moves.node_count + halves.size)
+        split.push(Move { fork: u32(forks.moves.node_count + halves.size) })
         halves.push(half)
       }
     }
 
-    split.end_node()
+    for move in split[first_moves[at]..] { backwards.push((move.fork, at)) }
+    first_moves.push(u32(split.size))
+    soonest = row.map(state => to_end[state]).min() else no_route
+    marks.push(Mark { nearest: Nearest.here(soonest), via_goal: soonest })
   }
 
-  split
+  ways_in = Network.from_edges(marks.size, backwards) else panic("it has more than 2^30 moves")
+  Scout { times, to_end, after: forks.after, moves: split, first_moves, ways_in, marks }
 }
 
-data Lead { state: Int, arrival: Int, estimate: Int, order: Int }
+fn Scout.moves_from(self, fork: Int) -> [Move] {
+  @moves[@first_moves[fork]..@first_moves[fork + 1]]
+}
+
+// Returns a route to a goal, with both of its ends, that lets the walk end within `budget` of its
+// arrival at `from`. It's a quickest one while the scout's patience lasts, and is only none if
+// there is no such route. A state that has once failed `is_goal` mustn't pass it later.
+pub fn Scout.route(edit self, from: Int, budget: Int, is_goal: fn(Int) -> Bool) -> List<Int>? {
+  require budget < no_route
+
+  if @to_end[from] > budget { return none }
+  if is_goal(from) { return [from] }
+  if @waste > @survey_cost() { @survey(is_goal) }
+
+  @patience = max(@patience + patience_per_route, least_patience)
+  waste_before = @waste
+  var outcome = @search(from, budget, :nearest, @patience, is_goal)
+  @patience -= @waste - waste_before
+  if outcome is :gave_up {
+    outcome = @search(from, budget, :near, @survey_cost(), is_goal)
+  }
+
+  if outcome is :gave_up {
+    // With exact bounds, this meets no dead end, and knows at once if there's no goal.
+    @survey(is_goal)
+    outcome = @search(from, budget, :near, no_route, is_goal)
+  }
+
+  :found(route) = take outcome else return none
+  route
+}
+
+type Aim = nearest | near
+
+type Outcome = found(List<Int>) | no_goal | gave_up
+
+// Guesses when a search that gets to this fork can get to a goal that there's time for.
+fn Mark.estimate(self, aim: Aim, budget: Int) -> Int {
+  is_nearest_in_time = @arrival + @nearest.to_end <= budget
+  match aim {
+    :nearest => @arrival + @nearest.to_goal + if is_nearest_in_time { 0 } else { 1 }
+
+    // Counting what's still ahead twice makes a search press on, and not go back for better leads.
+    :near => @arrival + 2 * if is_nearest_in_time { @nearest.to_goal } else { @via_goal }
+  }
+}
+
+data Lead { estimate: Int, arrival: Int, fork: u32, order: u32 }
 
 // The newest lead wins a tie, so that a search goes straight down to one of many equal goals.
 fn is_better(a: Lead, b: Lead) -> Bool {
   a.estimate < b.estimate or (a.estimate == b.estimate and a.order > b.order)
 }
 
-// Returns a quickest route to a goal, with both of its ends, of those that let the walk end within
-// `budget` of its arrival at `from`. A state that has once failed `is_goal` mustn't pass it later.
-pub fn Scout.route(edit self, from: Int, budget: Int, is_goal: fn(Int) -> Bool) -> List<Int>? {
-  require budget < no_route
-
-  var leads = Heap<Lead>(), met: List<Int> = [from], left = List<Int>()
-  var goal: Int? = none, nearest = no_route  // No goal is nearer, even one that's out of time.
-  @marks[from].arrival = 0
-  if @marks[from].via_goal <= budget {
-    leads.push(Lead { state: from, arrival: 0, estimate: 0, order: 0 }, is_better)
-  }
-
+// Gives up once it has looked at more than `most_waste` forks in vain.
+fn Scout.search(
+  edit self,
+  from: Int,
+  budget: Int,
+  aim: Aim,
+  most_waste: Int,
+  is_goal: fn(Int) -> Bool,
+) -> Outcome {
+  start = @after[from]
+  if @times[from] + @marks[start].via_goal > budget { return :no_goal }
+  var leads = Heap<Lead>(), met: List<u32> = [start], left = List<u32>()
+  var outcome = Outcome.no_goal, last = start
+  @marks[start].arrival = @times[from]
+  @marks[start].depth = 0
+  leads.push(Lead { estimate: 0, arrival: @times[from], fork: start, order: 0 }, is_better)
   while leads.pop(is_better) is some(lead) {
-    if lead.arrival > @marks[lead.state].arrival { continue }
-    if lead.state < @state_count and is_goal(lead.state) {
-      goal = lead.state
-      nearest = min(nearest, lead.arrival)
+    if lead.arrival > @marks[lead.fork].arrival { continue }
+    depth = @marks[lead.fork].depth
+    if @goal_at(lead.fork, budget - lead.arrival, is_goal) is some(goal) {
+      last = lead.fork
+      outcome = :found(@retrace(from, last, goal))
       break
     }
 
-    left.push(lead.state)
-    arrival = lead.arrival + @marks[lead.state].time
-    for state in @moves.successors(lead.state) {
-      edit mark = @marks[state]
-      if arrival >= mark.arrival { continue }
-      var estimate = arrival + mark.nearest.to_goal
-      if arrival + max(mark.via_goal, mark.nearest.to_end) > budget {
-        // The nearest goals this way take too long, and there may be time for none at all.
-        nearest = min(nearest, estimate)
-        if arrival + mark.via_goal > budget { continue }
-        estimate += 1
-      }
+    if left.size - depth > most_waste {
+      outcome = :gave_up
+      break
+    }
 
-      mark.arrival = arrival
-      mark.previous = u32(lead.state)
-      leads.push(Lead { state, arrival, estimate, order: met.size }, is_better)
-      met.push(state)
+    left.push(lead.fork)
+    for number in @first_moves[lead.fork]..@first_moves[lead.fork + 1] {
+      Move { fork, time, .. } = @moves[number]
+      arrival = lead.arrival + time
+      edit mark = @marks[fork]
+      if arrival >= mark.arrival or arrival + mark.via_goal > budget { continue }
+      mark = Mark { ..mark, arrival, previous: lead.fork, move: u32(number), depth: depth + 1 }
+      estimate = mark.estimate(aim, budget)
+      leads.push(Lead { estimate, arrival, fork, order: u32(met.size) }, is_better)
+      met.push(fork)
     }
   }
 
-  for _, state in reverse left {
-    @learn(state, nearest, if goal is none { budget + 1 } else { 0 })
+  match outcome {
+    :found(_) => @learn_from_route(left, last)
+    :no_goal => @learn_from_failure(left, budget)
+    :gave_up => {}
   }
 
-  for state in met { @marks[state].arrival = no_route }
-  @retrace(from, try goal)
+  for fork in met { @marks[fork].arrival = no_route }
+  @waste += left.size - @marks[last].depth
+  outcome
 }
 
-// Raises the bounds of a state that isn't a goal, given those for the state that the search began
-// at. They're also at least what the best of its moves leads to.
-fn Scout.learn(edit self, state: Int, to_goal: Int, via_goal: Int) {
-  Mark { time, arrival, .. } = @marks[state]
-  var nearest_by_moves = Nearest { to_goal: no_route, to_end: 0 }, via_goal_by_moves = no_route
-  for next in @moves.successors(state) {
-    Mark { nearest, .. } = @marks[next]
-    onward = Nearest { to_goal: time + nearest.to_goal, to_end: time + nearest.to_end }
-    nearest_by_moves = min(nearest_by_moves, onward)
-    via_goal_by_moves = min(via_goal_by_moves, time + @marks[next].via_goal)
+// Returns one of a fork's goals, if a walk can end within `budget` of its arrival there.
+fn Scout.goal_at(edit self, fork: Int, budget: Int, is_goal: fn(Int) -> Bool) -> Int? {
+  for number in reverse @first_moves[fork]..@first_moves[fork + 1] {
+    edit move = @moves[number]
+    move.may_be_goal = move.may_be_goal and is_goal(move.state)
+    if move.may_be_goal and @to_end[move.state] <= budget { return Int(move.state) }
   }
 
-  edit mark = @marks[state]
-  nearest_by_search = Nearest { to_goal: to_goal - arrival, to_end: 0 }
-  mark.nearest = max(mark.nearest, max(nearest_by_moves, nearest_by_search))
-  mark.via_goal = max(mark.via_goal, max(via_goal_by_moves, via_goal - arrival))
+  none
 }
 
-fn Scout.retrace(self, from: Int, goal: Int) -> List<Int> {
-  var route: List<Int> = [goal], at = goal
-  while at != from {
+// Returns the states from `from`, through the fork `last`, to the goal.
+fn Scout.retrace(self, from: Int, last: u32, goal: Int) -> List<Int> {
+  var route: List<Int> = [goal], at = last
+  while at != @after[from] {
+    state = @moves[@marks[at].move].state
+    if state != no_state { route.push(state) }
     at = @marks[at].previous
-    if at < @state_count { route.push(at) }
   }
 
+  route.push(from)
   route.reversed()
 }
