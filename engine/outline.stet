@@ -9,6 +9,8 @@
 // second by any of the region's exits. Without loops, most regions are a single state with one way
 // in. Those need no gates, since the way in can be that pipe, and this keeps the flow small.
 
+part threading
+
 import graph { Components, Network }
 import ./forks { Forks }
 import ./tracker { Maze }
@@ -16,48 +18,31 @@ import ./tracker { Maze }
 // One state of a walk. After a stop that tours its region, the next isn't always one move away.
 pub data Stop { state: u32, tours_region: Bool }
 
-// A unit that goes through a pipe makes its stop, if it has one.
-data Pipe { from: u32, to: u32, stop: Stop? = none, is_required: Bool = false }
+// A unit that goes through a pipe makes its stop, if it has one. `units` is how many have to
+// go through it.
+data Pipe { from: u32, to: u32, stop: Stop? = none, units: u32 = 0 }
 
-// Gives each walk's stops in turn, since all of them together can be far larger than the maze.
-pub type Outlines {
-  pipes: List<Pipe>,
-  units: List<u32>,          // How many walks have still to go through each pipe.
-  leaving: List<List<u32>>,  // For each node, the pipes from it that still have any.
+fn Pipe.steps(self, maze: Maze) -> u32 {
+  if @stop is some(stop) { maze.steps_at(stop.state) } else { 0 }
 }
+
+// The pipes that the walks go through, but for the one from `end` to `begin`.
+pub type Flow { node_count: Size, begin: u32, end: u32, walk_count: u32, pipes: List<Pipe> }
 
 // Finds the fewest walks that tour each wanted region once. Those regions have to be usable.
-pub fn Outlines.new(maze: Maze, regions: Components, wanted: Set<Int>) -> Outlines {
+pub fn Flow.new(maze: Maze, regions: Components, wanted: Set<Int>) -> Flow {
   Plumbing { node_count, pipes, .. } = take Plumbing.new(maze, regions, wanted)
   units = cheapest_flow(node_count, pipes, maze)
-  var leaving = List.filled(node_count, List<u32>())
-  for number, pipe in reverse pipes {
-    if units[number] > 0 { leaving[pipe.from].push(u32(number)) }
+  var used = List<Pipe>()
+  for number in 1..pipes.size {
+    if units[number] > 0 { used.push(Pipe { ..pipes[number], units: units[number] }) }
   }
 
-  Outlines { pipes, units, leaving }
+  Flow { node_count, begin: pipes[0].to, end: pipes[0].from, walk_count: units[0], pipes: used }
 }
 
-// Returns the stops that any of the remaining walks make.
-pub fn Outlines.all_stops(self) -> List<Stop> {
-  @leaving.flat_map(numbers => numbers.filter_map(number => @pipes[number].stop))
-}
-
-pub Outlines is Iterator {
-  fn next(edit self) -> List<Stop>? {
-    if @units[0] == 0 { return none }
-    @units[0] -= 1
-    var stops = List<Stop>(), at = @pipes[0].to
-    loop {
-      number = @leaving[at].last() else panic("as many units leave a node as come to it")
-      @units[number] -= 1
-      if @units[number] == 0 { _ = @leaving[at].pop() }
-      at = @pipes[number].to
-      if at == @pipes[0].from { return stops }
-      if @pipes[number].stop is some(stop) { stops.push(stop) }
-    }
-  }
-}
+// Returns the stops that any of the walks make.
+pub fn Flow.stops(self) -> List<Stop> { @pipes.filter_map(pipe => pipe.stop) }
 
 // The flow's nodes are the forks, and then the gates. The first pipe goes from the maze's end to
 // its beginning.
@@ -94,7 +79,7 @@ fn Plumbing.new(maze: Maze, regions: Components, wanted: Set<Int>) -> Plumbing {
         from: u32(fork),
         to: forks.after[state],
         stop: Stop { state, tours_region: false },
-        is_required: ways_in[next] == 1 and wanted.has(Int(next)),
+        units: if ways_in[next] == 1 and wanted.has(Int(next)) { 1 } else { 0 },
       })
 
       if next != region and plumbing.gates.get(next) is some(gate) {
@@ -111,7 +96,7 @@ fn Plumbing.add_gates(edit self, region: u32, forks: Forks, regions: Components)
   gate = u32(@node_count)
   @node_count += 2
   @gates[region] = gate
-  @pipes.push(Pipe { from: gate, to: gate + 1, is_required: true })
+  @pipes.push(Pipe { from: gate, to: gate + 1, units: 1 })
   for fork in Set.of(regions.members(region).map(state => forks.after[state])) {
     if forks.moves.successors(fork).any(state => regions.labels[state] != region) {
       @pipes.push(Pipe { from: gate + 1, to: fork })
@@ -124,9 +109,8 @@ fn Plumbing.add_gates(edit self, region: u32, forks: Forks, regions: Components)
 fn cheapest_flow(node_count: Size, pipes: [Pipe], maze: Maze) -> List<u32> {
   var surplus = List.filled(node_count, 0)
   for pipe in pipes {
-    if not pipe.is_required { continue }
-    surplus[pipe.from] -= 1
-    surplus[pipe.to] += 1
+    surplus[pipe.from] -= pipe.units
+    surplus[pipe.to] += pipe.units
   }
 
   source = node_count
@@ -140,15 +124,13 @@ fn cheapest_flow(node_count: Size, pipes: [Pipe], maze: Maze) -> List<u32> {
     capacities.push(u32(units.abs()))
   }
 
-  var costs = List.filled(ends.size, u32(0))
-  for number, pipe in pipes {
-    if pipe.stop is some(stop) { costs[number] = maze.steps_at(stop.state) }
-  }
+  var costs = pipes.map(pipe => pipe.steps(maze))
+  costs.grow_to(ends.size, 0)
 
   // No route has as many steps as there are states, so no saving in steps is worth another walk.
   costs[0] = u32(maze.moves.node_count)
   network =
     Network.from_edges(sink + 1, ends) else panic("the flow has more than 2^30 nodes or edges")
   flow = network.min_cost_flow(source, sink, capacities, costs, total)
-  List.filled_by(pipes.size, number => flow.edge_flows[number] + u32(pipes[number].is_required))
+  List.filled_by(pipes.size, number => flow.edge_flows[number] + pipes[number].units)
 }

@@ -7,22 +7,16 @@
 part of tour
 
 // Returns each walk's states.
-fn packed(
-  maze: Maze,
-  regions: Components,
-  goals: Checklist,
-  timing: Timing,
-  limit: Int,
-) -> List<List<Int>> {
-  var checklist = copy goals, found = List<List<Int>>()
-  var front = Side.new(maze.moves.reversed(), regions, timing.times, timing.from_begin)
-  var back = Side.new(maze.moves, regions, timing.times, timing.to_end)
-  for (seed, time) in seeds(checklist, timing, limit) {
+fn Job.packed(self, timing: Timing) -> List<List<Int>> {
+  var checklist = copy @checklist, found = List<List<Int>>()
+  var front = Side.new(@maze.moves.reversed(), @regions, @times, timing.from_begin)
+  var back = Side.new(@maze.moves, @regions, @times, timing.to_end)
+  for (seed, time) in seeds(checklist, timing, @limit) {
     if not checklist.is_wanted(seed) { continue }
     checklist.visit(seed)
     front.states = [seed]
     back.states = [seed]
-    var spare = limit - time
+    var spare = @limit - time
     loop {
       // A walk can't come back to a region, so it takes what it can there before it leaves.
       spare = back.grow(:same_region, spare, edit checklist)

@@ -6,7 +6,7 @@ part packing
 import graph { Components, Graph, Search, ShortestPaths, Step }
 import ./compass { Compass }
 import ./links { NodePath }
-import ./outline { Outlines }
+import ./outline { Flow }
 import ./scout { Scout }
 import ./tracker { Course, Maze, Timing, Tracker }
 
@@ -20,48 +20,45 @@ pub fn walks(course: Course, goals: [NodePath], limit: Int?) -> List<NodePath> {
   regions = maze.moves.strongly_connected_components()
   checklist = Checklist.new(tracker, maze, regions, goals.size)
   times = tracker.state_times(course)
-  routes = toured(maze, regions, checklist, times, limit else Int.max_value())
-    else packed(maze, regions, checklist, tracker.timing(course), limit else panic("all tours fit"))
+  job = Job { maze, regions, checklist, times, limit: limit else Int.max_value() }
+  routes = job.toured() else job.packed(tracker.timing(course))
   routes.map(states => nodes_of(states, tracker))
 }
 
+// Nothing in the checklist is covered yet, and `times` has one for each of the maze's states.
+type Job { maze: Maze, regions: Components, checklist: Checklist, times: List<u32>, limit: Int }
+
 // Returns the states of each of the fewest walks. Those that are over the limit are left out, and
-// it returns none if the rest don't cover every goal.
-fn toured(
-  maze: Maze,
-  regions: Components,
-  goals: Checklist,
-  times: [u32],
-  limit: Int,
-) -> List<List<Int>>? {
-  outlines = Outlines.new(maze, regions, Set.of(goals.homes))
-  var checklist = copy goals, kept = copy goals, found = List<List<Int>>()
+// it returns none if the rest miss a goal.
+fn Job.toured(self) -> List<List<Int>>? {
+  flow = Flow.new(@maze, @regions, Set.of(@checklist.homes))
+  var checklist = copy @checklist, kept = copy @checklist, found = List<List<Int>>()
 
   // No tour needs to visit what a walk will pass anyway.
-  for stop in outlines.all_stops() { checklist.visit(stop.state) }
+  for stop in flow.stops() { checklist.visit(stop.state) }
 
-  var compass = Compass.new(inside(maze.moves, regions), maze.first_junction)
-  var search = Search.new(maze.moves.node_count)
-  for stops in take outlines {
-    var walk = Draft { time_left: limit }
+  var compass = Compass.new(inside(@maze.moves, @regions), @maze.first_junction)
+  var search = Search.new(@maze.moves.node_count)
+  for stops in flow.outlines(@maze) {
+    var walk = Draft { time_left: @limit }
     for at, stop in stops {
-      walk.add([stop.state], times)
+      walk.add([stop.state], @times)
       if not stop.tours_region { continue }
-      while checklist.left_in[regions.labels[stop.state]] > 0 {
-        if walk.is_over_limit() and not goals.may_have_spares { return none }
+      while checklist.left_in[@regions.labels[stop.state]] > 0 {
+        if walk.is_over_limit() and not checklist.may_have_spares { return none }
         route = compass.route(walk.tip(), state => checklist.is_wanted(state))
         for state in route { checklist.visit(state) }
-        walk.add(route[1..], times)
+        walk.add(route[1..], @times)
       }
 
-      exit = stops.get(at + 1)?.state else u32(maze.end)
-      walk.add(way_out(maze, compass.moves, edit search, walk.tip(), exit), times)
+      exit = stops.get(at + 1)?.state else u32(@maze.end)
+      walk.add(way_out(@maze, compass.moves, edit search, walk.tip(), exit), @times)
     }
 
     if not walk.is_over_limit() {
       for state in walk.states { kept.visit(state) }
       found.push(take walk.states)
-    } else if not goals.may_have_spares {
+    } else if not checklist.may_have_spares {
       return none
     }
   }

@@ -15,6 +15,14 @@ fn five_thousand_pages() {
   check(steps == 581_826, "it took {steps} steps")
 }
 
+// The walks take 53 steps on average. If one were much longer than the rest, this limit would call
+// for a packed plan, with more of them.
+fn even_walks() {
+  graph = FlowGraph.new(maps.loop_free(1_000, 4, 50), ["0"], ["999"])
+  plan = graph.plan(Options { cover: [:edge_pairs], time_limit: 61 })
+  check(plan.walks.size == 637, "it took {plan.walks.size} walks")
+}
+
 // Each map has about 150,000 requirements, and may be long or wide. Some have a few pages that link
 // to themselves, and some have impossible sequences.
 fn random_map(edit rng: random.Rng) {
@@ -37,6 +45,7 @@ fn random_map(edit rng: random.Rng) {
 
 fn main() {
   five_thousand_pages()
+  even_walks()
   for seed in 0..8 {
     Console.print("seed {seed}")
     var rng = random.new(u64(seed))

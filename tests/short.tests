@@ -17,6 +17,11 @@ test "a walk that another makes spare is dropped" {
   expect walks_of(flow("aa ab bb", "a", "b").plan(options)) == ["aab"]
 }
 
+test "a walk that has come the long way goes on by the short one" {
+  graph = flow(each("sa am sm mb bf mf", "sm sa am mb bf mf", "sa am sm mf mb bf"), "s", "f")
+  expect walks_of(graph.plan(Options { cover: [:edges] })).sorted() == ["samf", "smbf"]
+}
+
 // The model takes time that's exponential in the number of paths.
 const most_goals = 9
 
