@@ -2,8 +2,7 @@
 
 import random
 import testwalks { FlowGraph, Options }
-
-type Edges = List<(Text, Text)>
+import /test/maps { Edges }
 
 // Every graph goes from "start" to "finish".
 type Shape =
@@ -17,6 +16,10 @@ type Shape =
   | hub
   | limited_site
   | limited_hub
+  | loop_free
+  | slow_pages
+  | archive
+  | way_back
 
 fn choices(count: Int) -> Edges {
   var edges: Edges = [("start", "join 0"), ("join {count}", "finish")]
@@ -53,6 +56,10 @@ fn hub(count: Int) -> Edges {
   edges
 }
 
+fn between(first: Text, edges: Edges, last: Text) -> Edges {
+  edges + [("start", first), (last, "finish")]
+}
+
 fn edges_of(shape: Shape) -> Edges {
   match shape {
     :choices => choices(16)  // Two-way choices in a row.
@@ -64,16 +71,30 @@ fn edges_of(shape: Shape) -> Edges {
     :ring => screens(1_000, 0)
     :hub => hub(100_000)  // A home page links to each page, and each links back.
     :limited_hub => hub(300)
+    :loop_free => between("0", maps.loop_free(5_000, 9, 100), "4999")
+    :slow_pages => between("0", maps.site(5_000), "4999")
+    :archive => between("0", maps.site(5_000) + maps.archive(500), "4999")
+    :way_back => between("list", maps.list_with_way_back(50_000, 1_000), "done")
   }
 }
 
 fn time(shape: Shape) {
   graph = FlowGraph.new(edges_of(shape), ["start"], ["finish"])
   var options = Options {}
-  if shape is :site | :limited_site | :chain { options.cover = [:edge_pairs] }
-  if shape is :hub { options.cover = [:edges] }
+  if shape is :site | :limited_site | :chain | :loop_free | :slow_pages | :archive {
+    options.cover = [:edge_pairs]
+  }
+
+  if shape is :hub | :way_back { options.cover = [:edges] }
   if shape is :limited_site { options.time_limit = 50 }
   if shape is :limited_hub { options.time_limit = 43 }
+  if shape is :archive { options.time_limit = 2_000 }
+  if shape is :way_back { options.time_limit = 30 }
+  if shape is :slow_pages {
+    options.times = maps.a_few_slow(5_000)
+    options.time_limit = 3_600
+  }
+
   if shape is :app {
     options.impossible = graph.edge_pairs().chunks(25).map(pairs => pairs[pairs.size - 1])
   }

@@ -103,6 +103,14 @@ test "nor is what it covered just short of an impossible sequence" {
   expect plan.walks.is_empty()
 }
 
+test "a dead end is listed until a walk into it is submitted, and the new walk is the same" {
+  graph = flow("hc cp ce", "h", "p")
+  before = graph.plan(Options { cover: [:edges] })
+  expect blocked(before) == [("ce", :no_way_to_a_finish)] and walks_of(before) == ["hcp"]
+  plan = graph.plan(after("hce", [:edges]))
+  expect plan.uncoverable.is_empty() and walks_of(plan) == ["hcp"]
+}
+
 test "a planned walk that's stopped at any step keeps just the covers that it had completed" (
   seed: u64,
 ) {
