@@ -20,7 +20,7 @@ pub data Stop { state: u32, tours_region: Bool }
 
 // A unit that goes through a pipe makes its stop, if it has one. `units` is how many have to
 // go through it.
-data Pipe { from: u32, to: u32, stop: Stop? = none, units: u32 = 0 }
+data Pipe { from: u32, to: u32, stop: Stop? = none, units: u32 = 0, is_tour: Bool = false }
 
 fn Pipe.steps(self, maze: Maze) -> u32 {
   if @stop is some(stop) { maze.steps_at(stop.state) } else { 0 }
@@ -96,7 +96,7 @@ fn Plumbing.add_gates(edit self, region: u32, forks: Forks, regions: Components)
   gate = u32(@node_count)
   @node_count += 2
   @gates[region] = gate
-  @pipes.push(Pipe { from: gate, to: gate + 1, units: 1 })
+  @pipes.push(Pipe { from: gate, to: gate + 1, units: 1, is_tour: true })
   for fork in Set.of(regions.members(region).map(state => forks.after[state])) {
     if forks.moves.successors(fork).any(state => regions.labels[state] != region) {
       @pipes.push(Pipe { from: gate + 1, to: fork })
@@ -117,7 +117,9 @@ fn cheapest_flow(node_count: Size, pipes: [Pipe], maze: Maze) -> List<u32> {
   sink = source + 1
   total = surplus.sum(units => max(units, 0))
   var ends = pipes.map(pipe => (Int(pipe.from), Int(pipe.to)))
-  var capacities = List.filled(pipes.size, u32(total))
+
+  // Any other walk that went by a tour's pipe would cross the region without paying for its steps.
+  var capacities = pipes.map(pipe => if pipe.is_tour { 0 } else { u32(total) })
   for node, units in surplus {
     if units == 0 { continue }
     ends.push(if units > 0 { (source, node) } else { (node, sink) })

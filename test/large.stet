@@ -83,6 +83,20 @@ fn tangled_screens() {
   check_steps(app.plan(Options { impossible }), 45_100)
 }
 
+// Each way through seven screens that all link to each other is a prime path from the start, and
+// needs a walk of its own. Only one of those tours the screens, and the rest take their quickest
+// way out. The limit is 3% over what the plan takes today.
+fn many_walks_through_a_tangle() {
+  var edges: List<(Text, Text)> = [("start", "0"), ("6", "finish")]
+  for from in 0..7 {
+    for to in 0..7 { edges.push(("{from}", "{to}")) }
+  }
+
+  plan = FlowGraph.new(edges, ["start"], ["finish"]).plan()
+  check(927, plan.walks.size)
+  check_steps(plan, 28_600)
+}
+
 // One walk visits each page once, and goes home after each. Forbidding it to go straight back to
 // the same page costs nothing.
 fn hub() {
@@ -171,6 +185,7 @@ fn main() {
   repeatable_steps()
   ring()
   tangled_screens()
+  many_walks_through_a_tangle()
   hub()
   stopped_early()
   limited_hub()

@@ -127,8 +127,8 @@ test "nine of that shop's requirements need more than 20 steps" {
 }
 
 test "a limit that the longest walk only just breaks costs no more walks in that shop" {
-  expect large_shop(none).walks.map(walk => walk.time).max() == 361
-  expect large_shop(360).walks.size == large_shop(none).walks.size
+  expect large_shop(none).walks.map(walk => walk.time).max() == 359
+  expect large_shop(358).walks.size == large_shop(none).walks.size
 }
 
 test "a walk that has to take some way in or out is filled before it leaves the loop" {
