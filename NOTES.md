@@ -1,7 +1,7 @@
 # Notes
 
 ## Open questions about the spec
-- A walk that stopped early can contain a requirement from which no allowed walk gets to a finish, such as an edge into a dead end. Should the plan still point that out? The ticket says that the walk covers it, and rule 3 says that it can't be uncoverable too. So it's covered and isn't listed, like a too-long requirement in a submitted walk. A plan with nothing submitted still lists it.
+- If the plan without a limit fits, README.md promises that same plan, and times play no part in it. On a map with slow pages, a packed plan can then have more walks but take much less time in all. Should the promise give way to that? For now it holds. So a limit that's close to the longest walk of the plan without one can get quite a different plan from a limit just beside it.
 
 ## Rules that must always hold
 1. Every new walk follows real edges from a start to a finish.
@@ -11,16 +11,20 @@
 5. A walk covers just what the plan says it does. One that stopped early gets credit for just what's wholly in its steps.
 6. I can't drop a new walk without losing coverage, counting the walks that I've already run.
 7. The lists of edge pairs and prime paths miss none, and have nothing extra.
-8. A call that goes past my `search_limit` tells me so without filling my memory first.
-9. A page with many links doesn't make a small plan take a lot of memory.
+8. A call that goes past my `search_limit` tells me so promptly, and without filling my memory first.
+9. A page with many links doesn't make a small plan take a lot of memory, with a time limit or without.
 10. No new walk takes longer than my time limit. Rules 3 and 6 hold with a limit too.
 11. Neither running time nor memory grows with the size of my times or my limit.
+12. A time limit doesn't turn a plan of seconds into one of minutes.
+13. A map with no loops gets the fewest walks and steps, wherever README.md promises that.
 
 ## Other rules
 - Edges are requirements unless the caller leaves them out, since nothing else would exercise an edge whose longer paths are all uncoverable.
 - Few walks come before few steps, so one long walk is preferred to two short ones.
 - An impossible sequence is consecutive. It can't say "never B at any time after A". A requirement with a detour in the middle isn't covered.
 - An uncoverable prime path isn't replaced by its feasible parts. So with prime paths alone, home>cart>paid>receipt with the finish at paid gets no walk at all. The same goes for one that's too long.
+- Where SPEC.md says that every walk goes to a finish, it means every new walk.
+- `search_limit` counts each loop-free path once, single nodes included. It leaves out a path that goes where it couldn't come back from before it has been through every node that links to its first, since that leads to no prime path.
 - A submitted walk is refused for the first of these that applies: it's empty, it has an unknown node, it leaves the edges, it doesn't begin at a start, or it has an impossible sequence.
 - Options are refused in this order: the impossible sequences, the submitted walks, the times and then the limit. All of those come before `TooManyPaths`. An entry in the times is checked for its name, then its range, and then against the earlier entries. The same time given twice counts once.
 - The same input always gives the same answer, in the same order.

@@ -106,27 +106,39 @@ What's promised:
 - Times alone change no walk. If the plan without a limit would fit, you get that same plan.
 - No new walk is spare. None has time left to go on with the whole of a later one, apart from the exception above.
 
-What isn't: the walks needn't be the fewest, or take the least time in all, and a higher limit can give more of them. Each is filled with the nearest requirements that it still has time for, which usually works well. A home page with 300 pages and a limit of 41 gets 4,956 walks, where no plan could have fewer than 4,737. But a walk can be well short of the limit, if nothing that's left can be added to it.
+What isn't: the walks needn't be the fewest, or take the least time in all, and a higher limit can give more of them. Each is filled with the nearest requirements that it still has time for, or with near ones where the nearest would take long to find. That usually works well. A home page with 300 pages and a limit of 41 gets 4,970 walks, where no plan could have fewer than 4,737. But a walk can be well short of the limit, if nothing that's left can be added to it.
 
 ## Large graphs
-The number of prime paths can be exponential: nine screens that all link to each other have a million, and a few more would fill your memory. For a large map, set `search_limit` or leave `:prime_paths` out of `cover`. A call that goes past the limit fails before it has stored any paths.
+The number of prime paths can be exponential: nine screens that all link to each other have a million, and a few more would fill your memory. For a large map, set `search_limit` or leave `:prime_paths` out of `cover`. A call that goes past the limit fails before it has stored any paths, and for a limit of a million, within about a second.
 
 The limit counts paths, and not their steps, so an answer that's within it can still be large. Nothing limits the edge pairs if you leave out prime paths, and a page with 3,000 links in and 3,000 out has nine million. So for a map from someone you don't trust, also make the call inside `tasks.isolated`, with limits on its memory and time.
 
-These times are from bench/main.stet:
+These are from bench/main.stet. A busy machine can take twice as long.
 
 | Graph | Requirements | Walks | Time | Memory |
 |-|-:|-:|-:|-:|
-| 20,000 repeatable steps, edge pairs only | 80,001 | 2 | 0.1 s | 0.1 GB |
-| A home page with 100,000 pages, edges only | 200,002 | 1 | 0.2 s | 0.2 GB |
-| 16 two-way choices in a row | 65,698 | 65,536 | 0.9 s | 0.5 GB |
-| 5,000 pages with 10 links each, edge pairs only | 498,969 | 13 | 1.7 s | 0.7 GB |
-| 24 screens with 3 links each, and some impossible sequences | 587,912 | 11,835 | 18 s | 0.7 GB |
-| 9 screens that all link to each other | 1,071,418 | 48,981 | 23 s | 2.6 GB |
-| A home page with 300 pages, and a limit of 43 steps | 91,503 | 5,151 | 0.4 s | 0.1 GB |
-| 5,000 pages with 10 links each, edge pairs only, and a limit of 50 steps | 498,969 | 16,650 | 9 s | 0.7 GB |
+| 20,000 repeatable steps, edge pairs only | 80,001 | 2 | 0.2 s | 0.1 GB |
+| A home page with 100,000 pages, edges only | 200,002 | 1 | 0.3 s | 0.2 GB |
+| 16 two-way choices in a row | 65,698 | 65,536 | 0.9 s | 0.6 GB |
+| 5,000 pages with 10 links each, edge pairs only | 498,969 | 13 | 1.5 s | 0.5 GB |
+| 5,000 pages with 10 links each and no loops, edge pairs only | 450,947 | 4,963 | 4 s | 0.4 GB |
+| 24 screens with 3 links each, and some impossible sequences | 587,912 | 11,835 | 15 s | 0.8 GB |
+| 9 screens that all link to each other | 1,071,418 | 48,981 | 19 s | 2.1 GB |
+| A home page with 300 pages, and a limit of 43 steps | 91,503 | 5,174 | 0.4 s | 0.1 GB |
+| A list of 50,000 pages and a long way back, edges only, and a limit of 30 steps | 101,003 | 50,000 | 0.3 s | 0.2 GB |
+| 5,000 pages with 10 links each, edge pairs only, and a limit of 50 steps | 498,969 | 16,655 | 4 s | 0.5 GB |
+| Such a site where one page in ten takes ten minutes, and a limit of an hour | 499,208 | 15,217 | 8 s | 0.5 GB |
+| Such a site with an archive of 500 pages, and a limit of 2,000 steps | 505,719 | 1,089 | 8 s | 0.5 GB |
 
-Large times or a large limit cost nothing in themselves. But walks are slower to fill when the times differ widely. The edges of a home page with 100,000 pages took 1 s with times up to 10, and 13 s when half of the pages took 1 and the rest had times up to a million.
+Large times or a large limit cost nothing in themselves, and a limited plan doesn't pay in memory for the plan that you'd get without the limit.
+
+### Maps that are still slow
+- **Times of every size, with a limit.** The edge pairs of that site take 40 s if its pages' times are spread evenly over each power of ten from 1 to a million.
+- **A long corridor on a large site, without a limit.** That site takes 12 s with its archive, 20 s with a wizard of 1,000 steps, and about a minute with one of 3,000.
+- **Much larger sites, with a limit.** With 20,000 pages and two million edge pairs, slow pages or an archive of 1,000 take about 70 s and 1.9 GB.
+- **Very large or deep maps with no loops.** The edge pairs of 20,000 pages with 10 links each take about 25 s. So do those of 50,000 pages with 4 short links each, or of a one-way grid of 500 by 500.
+- **Many prime paths.** Half a million, on 23 screens, take 20 to 40 s and 1.7 GB with a limit.
+- **A plan with very many steps,** which takes about 100 bytes for each. Few walks come first, so if the list of 50,000 pages has time for its way back of 1,000 steps, every walk takes it. That's 25 million steps and 2.8 GB. Mark the way back impossible if you don't want it.
 
 ## What's proved, checked and tested
 An *allowed* walk follows your edges from one of your starts to one of your finishes, and has none of your impossible sequences.
@@ -154,9 +166,12 @@ An *allowed* walk follows your edges from one of your starts to one of your fini
 - Times alone change no walk, and neither does a limit that the plan already fits.
 - No new walk has time left to go on with the whole of a later one.
 - Paths and requirements come in the order that NOTES.md gives.
+- `search_limit` is reached just when NOTES.md says.
 - Without a time limit, a plan has the fewest walks, and if the graph has no loops, the fewest steps. The exception under Calls applies to both, and to the rule on time left.
 - Without a time limit, steps are kept low even with loops. Over a fixed set of small graphs, the plans take at most 8% more steps in all than the least for that many walks, and none takes twice as many.
 
-**Only tested by examples:** How many steps the walks take on large graphs, how well they're filled under a time limit, how long planning takes, which graphs `FlowGraph.new` refuses, the details in a `BadOptions`, and just when `search_limit` is reached.
+**Only tested by examples:** How many steps the walks take on large graphs, how well they're filled under a time limit, which graphs `FlowGraph.new` refuses, and the details in a `BadOptions`.
 
-**Memory is only tested,** on random maps of several hundred pages. A call that goes past `search_limit` takes little. Without a time limit, a plan takes memory in proportion to its input and its answer, even if some pages have many links. With a limit, that's tested on just one map, and doesn't hold for all: see REVIEWS.md.
+**Time is only tested,** on fixed and random maps of thousands of pages. A call that goes past a `search_limit` of a million fails within two seconds. Maps with no loops take seconds, and so do limited plans for sites with slow pages or an archive.
+
+**Memory is only tested,** on random maps of several hundred pages, and on one of 50,000. A call that goes past `search_limit` takes little. With a time limit or without, a plan takes memory in proportion to its input and its answer, even if some pages have many links.
