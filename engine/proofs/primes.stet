@@ -201,8 +201,6 @@ proof fn skip_dead_ends(
     skip_dead_ends(links, regions, since, nodes, from, to - 1)
     if links.has(nodes[nodes.size - 1], to - 1) {
       skip_dead_end(links, regions, since, nodes, to - 1)
-    } else {
-      skip_gap(links, since, nodes, to - 1, to)
     }
   }
 }
