@@ -134,7 +134,7 @@ Large times or a large limit cost nothing in themselves, and a limited plan does
 
 ### Maps that are still slow
 - **Times of every size, with a limit.** The edge pairs of that site take 40 s if its pages' times are spread evenly over each power of ten from 1 to a million.
-- **A long corridor on a large site, without a limit.** That site takes 12 s with its archive, 20 s with a wizard of 1,000 steps, and about a minute with one of 3,000.
+- **A long corridor on a large site, without a limit.** That site takes 12 s with its archive, 20 s with a wizard of 1,000 steps, and about a minute with one of 3,000. A limit mostly avoids that, unless there's a requirement in the middle of an impossible sequence.
 - **Much larger sites, with a limit.** With 20,000 pages and two million edge pairs, slow pages or an archive of 1,000 take about 70 s and 1.9 GB.
 - **Very large or deep maps with no loops.** The edge pairs of 20,000 pages with 10 links each take about 25 s. So do those of 50,000 pages with 4 short links each, or of a one-way grid of 500 by 500.
 - **Many prime paths.** Half a million, on 23 screens, take 20 to 40 s and 1.7 GB with a limit.
