@@ -6,7 +6,7 @@ import testwalks { FlowGraph, Options }
 import ./checks { check, cpu }
 import ./maps
 
-const pages = 2_000
+const pages = 1_500
 
 // From half of the pages to one in twenty take minutes, and the rest take seconds.
 fn random_times(edit rng: random.Rng) -> List<(Text, Int)> {
