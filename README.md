@@ -65,7 +65,9 @@ Can't cover home > cart > paid: it contains an impossible sequence
 | `already_run` | The walks that you submitted, with their `time` and `covers`. |
 | `uncoverable` | Each `requirement` that no allowed walk contains, or none within the time limit, unless a submitted walk covers it. Its `reason` is the first that applies of `:has_impossible_sequence`, `:no_way_from_a_start`, `:no_way_to_a_finish` and `:too_long(needs)`. |
 
-A walk covers a requirement if it has those nodes in a row. It may go through a start or a finish on its way.
+A walk covers a requirement if it has those nodes in a row. It may go through a start or a finish on its way. An impossible sequence is in a row too, so it can't say "never B at any time after A".
+
+A prime path that's uncoverable or too long isn't replaced by its feasible parts. So with prime paths alone, home > cart > paid > receipt with the finish at paid gets no walk at all.
 
 Without a time limit, the plan aims for few walks first, so one of them can be very long. It uses the fewest walks possible, unless the middle of an impossible sequence, without its first and last nodes, has a whole requirement that's still to be covered and isn't part of another such requirement. Even then, none is spare. If the graph has no loops, those walks also take the fewest steps, with the same exception. Otherwise the number of steps is kept low, but isn't always the least, and a small plan can take over twice as many.
 
@@ -103,7 +105,7 @@ Can't cover item > cart > item: the quickest walk through it takes 12
 What's promised:
 - Every requirement that fits is covered, even if it's part of one that doesn't. One that's too long comes with the least time of any allowed walk that contains it.
 - A submitted walk may be over the limit, and all that it covers counts.
-- Times alone change no walk. If the plan without a limit would fit, you get that same plan.
+- Times alone change no walk. If the plan without a limit would fit, you get that same plan, even where more walks would take less time in all.
 - No new walk is spare. None has time left to go on with the whole of a later one, apart from the exception above.
 
 What isn't: the walks needn't be the fewest, or take the least time in all, and a higher limit can give more of them. Each is filled with the nearest requirements that it still has time for, or with near ones where the nearest would take long to find. That usually works well. A home page with 300 pages and a limit of 41 gets 4,970 walks, where no plan could have fewer than 4,737. But a walk can be well short of the limit, if nothing that's left can be added to it.
