@@ -1,3 +1,4 @@
+import testwalks { FlowGraph, Options, Steps }
 import ./helpers { flow, spelled }
 
 test "a graph needs a start and a finish" {
@@ -24,4 +25,11 @@ test "an edge pair may use a self-loop twice" {
 
 test "an edge that's given twice counts once" {
   expect spelled(flow("sa af sa", "ss", "f").edge_pairs()) == "saf"
+}
+
+test "names that differ only in case or by a space are different nodes, and a name may be empty" {
+  names: Steps = ["Home", "home", "home ", ""]
+  graph = FlowGraph.new([("Home", "home"), ("home", "home "), ("home ", "")], ["Home"], [""])
+  plan = graph.plan(Options { cover: [:edges] })
+  expect plan.requirements.size == 3 and plan.walks.map(walk => walk.steps) == [names]
 }

@@ -22,6 +22,11 @@ pub fn flow_of(world: World) -> FlowGraph {
 
 pub fn walks_of(plan: Plan) -> List<Text> { plan.walks.map(walk => walk.steps.join("")) }
 
+// How many steps each new walk has, fewest first.
+pub fn step_counts(plan: Plan) -> List<Int> {
+  plan.walks.map(walk => Int(walk.steps.size)).sorted()
+}
+
 pub fn blocked(plan: Plan) -> List<(Text, Obstacle)> {
   plan.uncoverable.map(each => (plan.requirements[each.requirement].join(""), each.reason))
 }

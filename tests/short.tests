@@ -1,6 +1,7 @@
 import testwalks { Criterion, Options, Plan }
 import ./helpers {
-  flow, flow_of, has_goal_inside_impossible, options_of, outermost, sequences, walks_of, words_of,
+  flow, flow_of, has_goal_inside_impossible, options_of, outermost, sequences, step_counts,
+  walks_of, words_of,
 }
 import ./model { World }
 
@@ -15,6 +16,18 @@ fn open_paths(world: World, plan: Plan) -> List<Text> {
 test "a walk that another makes spare is dropped" {
   options = Options { cover: [:edges], impossible: sequences("bb aabb") }
   expect walks_of(flow("aa ab bb", "a", "b").plan(options)) == ["aab"]
+}
+
+// The nodes are back, home, search, pay ("$") and the pages p, q and r.
+test "a goal in the middle of an impossible sequence can cost a walk for each page" {
+  graph = flow("bh hs $b hp sp pb p$ hq sq qb q$ hr sr rb r$", "h", "h")
+  options = Options { cover: [:edges], impossible: sequences("bhp$ bhq$ bhr$") }
+  plan = graph.plan(options)
+  expect plan.walks.size == 3 and step_counts(plan).sum() == 27 and plan.uncoverable.is_empty()
+
+  one_walk = sequences("hpbhsp$bhqbhsq$bhrbhsr$bh")
+  after = graph.plan(Options { ..options, already_run: one_walk })
+  expect after.walks.is_empty() and after.uncoverable.is_empty()
 }
 
 test "a walk that has come the long way goes on by the short one" {

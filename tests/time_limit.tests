@@ -1,8 +1,8 @@
 import random
 import testwalks { Criterion, FlowGraph, Obstacle, Options, Plan }
 import ./helpers {
-  blocked, flow, flow_of, has_goal_inside_impossible, options_of, outermost, sequences, walks_of,
-  words_of,
+  blocked, flow, flow_of, has_goal_inside_impossible, options_of, outermost, sequences, step_counts,
+  walks_of, words_of,
 }
 import ./model { World }
 
@@ -79,6 +79,47 @@ test "a long way back is taken only if there's time for it" {
   long = graph.plan(Options { cover: [:edges], time_limit: 16 })
   expect long.uncoverable.is_empty()
   expect long.walks.map(walk => walk.time).sorted() == [3, 16]
+}
+
+test "a limit just under the longest walk can give a very different plan" {
+  graph = flow("lp pd lq qd lr rd d0 01 12 23 34 45 56 67 78 89 9l", "l", "d")
+  unlimited = graph.plan(Options { cover: [:edges] })
+  expect step_counts(unlimited) == [29] and unlimited.uncoverable.is_empty()
+  expect graph.plan(Options { cover: [:edges], time_limit: 29 }) == unlimited
+
+  under = graph.plan(Options { cover: [:edges], time_limit: 28 })
+  expect step_counts(under) == [3, 16] and under.uncoverable.is_empty()
+}
+
+test "a higher limit can give more walks" {
+  graph = flow("aa ba ab af", "a", "f")
+  options = Options { cover: [:edge_pairs], impossible: sequences("baf") }
+  nine = graph.plan(Options { ..options, time_limit: 9 })
+  ten = graph.plan(Options { ..options, time_limit: 10 })
+  expect step_counts(nine) == [9] and step_counts(ten) == [4, 10]
+  expect blocked(nine) == [("baf", :has_impossible_sequence)] and blocked(ten) == blocked(nine)
+}
+
+test "a walk of one step needs its node's time" {
+  graph = flow("sf", "sh", "fh")
+  four = graph.plan(Options { times: [("h", 5)], time_limit: 4 })
+  expect words_of(four.requirements) == ["sf", "h"]
+  expect timed_walks(four) == "sf=2" and blocked(four) == [("h", :too_long(5))]
+
+  five = graph.plan(Options { times: [("h", 5)], time_limit: 5 })
+  expect timed_walks(five) == "h=5 sf=2" and five.uncoverable.is_empty()
+}
+
+test "a time limit is exact even if it doesn't fit in 32 bits" {
+  chain = FlowGraph.new(List.filled_by(4_999, n => ("{n}", "{n + 1}")), ["0"], ["4999"])
+  options = Options { cover: [:edges], times: List.filled_by(5_000, n => ("{n}", 1_000_000)) }
+  needs = 5_000_000_000
+  enough = chain.plan(Options { ..options, time_limit: needs })
+  expect enough.walks.map(walk => walk.time) == [needs] and enough.uncoverable.is_empty()
+
+  short = chain.plan(Options { ..options, time_limit: needs - 1 })
+  expect short.walks.is_empty()
+  expect short.uncoverable.map(each => each.reason) == List.filled(4_999, Obstacle.too_long(needs))
 }
 
 const shop_links = """

@@ -1,6 +1,6 @@
 import random
 import testwalks { Cover, Options }
-import ./helpers { flow, flow_of, options_of, sequences, walks_of, words_of }
+import ./helpers { blocked, flow, flow_of, options_of, sequences, walks_of, words_of }
 import ./model
 
 test "a while loop is skipped once, and gone round twice" {
@@ -26,6 +26,17 @@ test "a walk takes the long way round an impossible sequence" {
 
 test "an edge is covered even if every longer path through it is uncoverable" {
   expect walks_of(flow("sf fd", "s", "f").plan()) == ["sf"]
+}
+
+test "prime paths alone give no walk if the only one goes past the finish" {
+  graph = flow("hc cp pr", "h", "p")
+  alone = graph.plan(Options { cover: [:prime_paths] })
+  expect words_of(alone.requirements) == ["hcpr"] and alone.walks.is_empty()
+  expect blocked(alone) == [("hcpr", :no_way_to_a_finish)]
+
+  with_edges = graph.plan(Options { cover: [:prime_paths, :edges] })
+  expect walks_of(with_edges) == ["hcp"]
+  expect blocked(with_edges) == [("hcpr", :no_way_to_a_finish), ("pr", :no_way_to_a_finish)]
 }
 
 test "there are no walks if nothing is asked for, or every start is impossible" {
