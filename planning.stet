@@ -174,7 +174,7 @@ fn FlowGraph.draft(self, options: Options) -> Plan {
   for blocked in uncoverable { is_open[blocked.requirement] = false }
 
   goals = survey.goals(requirements, is_open, tracker)
-  walks = tour.walks(course, goals, options.time_limit)
+  walks = building.walks(course, goals, options.time_limit)
     .map(path => @described(path, course, requirements, names, tracker, asked))
 
   listed = @listed(requirements, proof_only(options.cover))

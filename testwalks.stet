@@ -7,12 +7,12 @@ part numbering, listing, planning, times, pruning, audit, proofs/listing, proofs
 
 import graph { Count }
 import ./engine/bans { Bans }
+import ./engine/building
 import ./engine/links { Links, NodePath }
 import ./engine/paths
 import ./engine/primes
 import ./engine/sequences { avoids, contains, is_at, is_simple }
 import ./engine/survey
-import ./engine/tour
 import ./engine/tracker { Course, Tracker }
 
 // The names of some nodes, in the order in which they're visited.

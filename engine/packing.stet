@@ -4,19 +4,19 @@
 // at both ends, by the goal that the scout finds nearest of those that leave time to get to a start
 // or a finish, until none does.
 
-part of tour
+part of building
 
 // Returns each walk's states.
 fn Job.packed(self, timing: Timing) -> List<List<Int>> {
   var checklist = copy @checklist, found = List<List<Int>>()
   var front = Side.new(@maze.moves.reversed(), @regions, @times, timing.from_begin)
   var back = Side.new(@maze.moves, @regions, @times, timing.to_end)
-  for (seed, time) in seeds(checklist, timing, @limit) {
+  for (seed, time) in seeds(checklist, timing, @time_limit) {
     if not checklist.is_wanted(seed) { continue }
     checklist.visit(seed)
     front.states = [seed]
     back.states = [seed]
-    var spare = @limit - time
+    var spare = @time_limit - time
     loop {
       // A walk can't come back to a region, so it takes what it can there before it leaves.
       spare = back.grow(:same_region, spare, edit checklist)
