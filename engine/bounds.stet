@@ -42,7 +42,7 @@ fn Scout.learn_from_failure(edit self, left: [u32], budget: Int) {
 // A fork's bounds are at least what the best of its moves leads to.
 fn Scout.learn_from_moves(edit self, fork: Int) {
   var via_goal = @soonest_end(fork), nearest = Nearest.here(via_goal)
-  for move in @moves_from(fork) {
+  for move in @moves.from(fork) {
     nearest = min(nearest, @marks[move.fork].nearest.later_by(move.time))
     via_goal = min(via_goal, @marks[move.fork].via_goal + move.time)
   }
@@ -55,7 +55,7 @@ fn Scout.learn_from_moves(edit self, fork: Int) {
 // How soon a walk can end, if it takes one of the fork's own goals.
 fn Scout.soonest_end(self, fork: Int) -> Int {
   var soonest = no_route
-  for move in @moves_from(fork) {
+  for move in @moves.from(fork) {
     if move.may_be_goal { soonest = min(soonest, @to_end[move.state]) }
   }
 
@@ -66,7 +66,7 @@ fn Scout.soonest_end(self, fork: Int) -> Int {
 fn Scout.survey_cost(self) -> Int { 3 * @marks.size }
 
 fn Scout.survey(edit self, is_goal: fn(Int) -> Bool) {
-  for edit move in @moves { move.may_be_goal = move.may_be_goal and is_goal(move.state) }
+  for edit move in @moves.all { move.may_be_goal = move.may_be_goal and is_goal(move.state) }
   soonest = List.filled_by(@marks.size, fork => @soonest_end(fork))
   nearest = @spread(soonest.map(Nearest.here))
 
@@ -90,7 +90,7 @@ fn Scout.spread(self, take bounds: List<Nearest>) -> List<Nearest> {
     if bound > bounds[fork] { continue }
     numbers = @ways_in.out_edges(fork)
     for at, from in @ways_in.successors(fork) {
-      onward = bound.later_by(@moves[numbers[at]].time)
+      onward = bound.later_by(@moves.all[numbers[at]].time)
       if onward >= bounds[from] { continue }
       bounds[from] = onward
       pending.push((onward, Int(from)), is_nearer)

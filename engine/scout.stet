@@ -7,7 +7,7 @@
 // The nearest goal can be costly to find even with exact bounds, if many nearer ones are too slow.
 // So the scout has only so much patience, and then settles for a goal that's near.
 
-part bounds
+part move_table, bounds
 
 import graph { Graph, Network }
 import ./forks { Forks }
@@ -15,30 +15,22 @@ import ./forks { Forks }
 // This stands for there being no route. No walk that fits in memory could take as long.
 const no_route = 1 << 61
 
-// A fork with more moves than this has them split, so that a search needn't try them all.
-const most_moves = 32
-
 // Patience is counted in the forks that a search looks at in vain. Each route earns some, and the
 // easy ones save it up for the hard ones.
 const patience_per_route = 10
 const least_patience = 64
+const endless_patience = Int.max_value()
 
 pub type Scout {
   times: List<u32>,
   to_end: List<Int>,
   after: List<u32>,  // The fork that each state leads to.
-  moves: List<Move>,
-  first_moves: List<u32>,  // Where each fork's moves begin, and then where the last one's end.
-  ways_in: Network,        // The moves backwards, by the same numbers.
-  marks: List<Mark>,       // For the forks, and then the halves of those that were split.
+  moves: MoveTable,
+  ways_in: Network,   // The moves backwards, by the same numbers.
+  marks: List<Mark>,  // One for each of the table's forks.
   patience: Int = 0,
   waste: Int = 0,  // How many forks have been looked at in vain since the last survey.
 }
-
-// A move goes through a state to its fork, or else to one half of a fork that was split.
-data Move { fork: u32, state: u32 = no_state, time: u32 = 0, may_be_goal: Bool = false }
-
-const no_state = u32.max_value()
 
 // What's known of a fork. The bounds count from when a walk arrives at it.
 type Mark {
@@ -56,39 +48,25 @@ type Mark {
 pub fn Scout.new(moves: Graph, times: [u32], time_to_end: fn(Int) -> Int?) -> Scout {
   forks = Forks.new(moves, _ => false)
   to_end = List.filled_by(times.size, state => time_to_end(state) else no_route)
-  var split = List<Move>(), first_moves: List<u32> = [0], marks = List<Mark>()
-  var halves = List<List<u32>>(), backwards = List<(Int, Int)>()
-  while marks.size < forks.moves.node_count + halves.size {
-    at = marks.size
-    row = if at < forks.moves.node_count {
-      forks.moves.successors(at).filter(state => to_end[state] < no_route)
-    } else {
-      replace(edit halves[at - forks.moves.node_count], [])
-    }
-
-    if row.size <= most_moves {
-      for state in row {
-        split.push(Move { fork: forks.after[state], state, time: times[state], may_be_goal: true })
-      }
-    } else {
-      for half in row.chunks(row.size.ceil_div(2)) {
-        split.push(Move { fork: u32(forks.moves.node_count + halves.size) })
-        halves.push(half)
-      }
-    }
-
-    for move in split[first_moves[at]..] { backwards.push((move.fork, at)) }
-    first_moves.push(u32(split.size))
-    soonest = row.map(state => to_end[state]).min() else no_route
-    marks.push(Mark { nearest: Nearest.here(soonest), via_goal: soonest })
-  }
-
-  ways_in = Network.from_edges(marks.size, backwards) else panic("it has more than 2^30 moves")
-  Scout { times, to_end, after: forks.after, moves: split, first_moves, ways_in, marks }
+  table = MoveTable.new(forks, times, state => to_end[state] < no_route)
+  ways_in = table.reversed()
+  marks = first_marks(table, to_end)
+  Scout { times, to_end, after: forks.after, moves: table, ways_in, marks }
 }
 
-fn Scout.moves_from(self, fork: Int) -> [Move] {
-  @moves[@first_moves[fork]..@first_moves[fork + 1]]
+// Until the scout learns better, any state that a fork's moves go through may be a goal.
+fn first_marks(moves: MoveTable, to_end: [Int]) -> List<Mark> {
+  var soonest = List.filled(moves.fork_count(), no_route)
+
+  // A half comes after the fork that it was split from, so going backwards does it first.
+  for fork in reverse 0..moves.fork_count() {
+    for move in moves.from(fork) {
+      by_move = if move.is_to_half() { soonest[move.fork] } else { to_end[move.state] }
+      soonest[fork] = min(soonest[fork], by_move)
+    }
+  }
+
+  soonest.map(time => Mark { nearest: Nearest.here(time), via_goal: time })
 }
 
 // Returns a route to a goal, with both of its ends, that lets the walk end within `budget` of its
@@ -112,7 +90,7 @@ pub fn Scout.route(edit self, from: Int, budget: Int, is_goal: fn(Int) -> Bool) 
   if outcome is :gave_up {
     // With exact bounds, this meets no dead end, and knows at once if there's no goal.
     @survey(is_goal)
-    outcome = @search(from, budget, :near, no_route, is_goal)
+    outcome = @search(from, budget, :near, endless_patience, is_goal)
   }
 
   :found(route) = take outcome else return none
@@ -172,8 +150,8 @@ fn Scout.search(
     }
 
     left.push(lead.fork)
-    for number in @first_moves[lead.fork]..@first_moves[lead.fork + 1] {
-      Move { fork, time, .. } = @moves[number]
+    for number in @moves.first[lead.fork]..@moves.first[lead.fork + 1] {
+      Move { fork, time, .. } = @moves.all[number]
       arrival = lead.arrival + time
       edit mark = @marks[fork]
       if arrival >= mark.arrival or arrival + mark.via_goal > budget { continue }
@@ -197,8 +175,8 @@ fn Scout.search(
 
 // Returns one of a fork's goals, if a walk can end within `budget` of its arrival there.
 fn Scout.goal_at(edit self, fork: Int, budget: Int, is_goal: fn(Int) -> Bool) -> Int? {
-  for number in reverse @first_moves[fork]..@first_moves[fork + 1] {
-    edit move = @moves[number]
+  for number in reverse @moves.first[fork]..@moves.first[fork + 1] {
+    edit move = @moves.all[number]
     move.may_be_goal = move.may_be_goal and is_goal(move.state)
     if move.may_be_goal and @to_end[move.state] <= budget { return Int(move.state) }
   }
@@ -210,8 +188,8 @@ fn Scout.goal_at(edit self, fork: Int, budget: Int, is_goal: fn(Int) -> Bool) ->
 fn Scout.retrace(self, from: Int, last: u32, goal: Int) -> List<Int> {
   var route: List<Int> = [goal], at = last
   while at != @after[from] {
-    state = @moves[@marks[at].move].state
-    if state != no_state { route.push(state) }
+    move = @moves.all[@marks[at].move]
+    if not move.is_to_half() { route.push(move.state) }
     at = @marks[at].previous
   }
 
