@@ -18,35 +18,59 @@ import ./tracker { Maze }
 // One state of a walk. After a stop that tours its region, the next isn't always one move away.
 pub data Stop { state: u32, tours_region: Bool }
 
-// A unit that goes through a pipe makes its stop, if it has one. `units` is how many have to
-// go through it.
-data Pipe { from: u32, to: u32, stop: Stop? = none, units: u32 = 0, is_tour: Bool = false }
+type Role =
+  | restart  // Leads from the maze's end to its beginning, and carries a unit for each walk.
+  | tour     // Leads from a region's first gate to its second.
+  | way      // Any other pipe.
+
+// A unit that goes through a pipe makes its stop, if it has one. At least `least_units` have to.
+data Pipe { from: u32, to: u32, role: Role = :way, stop: Stop? = none, least_units: u8 = 0 }
 
 fn Pipe.steps(self, maze: Maze) -> u32 {
   if @stop is some(stop) { maze.steps_at(stop.state) } else { 0 }
 }
 
-// The pipes that the walks go through, but for the one from `end` to `begin`.
-pub type Flow { node_count: Size, begin: u32, end: u32, walk_count: u32, pipes: List<Pipe> }
+// No route has as many steps as there are states, so no saving in steps is worth another walk.
+fn Pipe.cost(self, maze: Maze) -> u32 {
+  if @role is :restart { u32(maze.moves.node_count) } else { @steps(maze) }
+}
+
+pub type Flow {
+  node_count: Size,
+  begin: u32,
+  end: u32,
+  walk_count: u32 = 0,
+  pipes: List<Pipe> = [],  // Those that some walk goes through, from `begin` to `end`.
+  units: List<u32> = [],   // How many walks go through each of them.
+}
 
 // Finds the fewest walks that tour each wanted region once. Those regions have to be usable.
 pub fn Flow.new(maze: Maze, regions: Components, wanted: Set<Int>) -> Flow {
-  Plumbing { node_count, pipes, .. } = take Plumbing.new(maze, regions, wanted)
-  units = cheapest_flow(node_count, pipes, maze)
-  var used = List<Pipe>()
-  for number in 1..pipes.size {
-    if units[number] > 0 { used.push(Pipe { ..pipes[number], units: units[number] }) }
+  Plumbing { node_count, begin, end, pipes, .. } = take Plumbing.new(maze, regions, wanted)
+  var flow = Flow { node_count, begin, end }
+  for number, units in cheapest_flow(node_count, pipes, maze) {
+    if pipes[number].role is :restart {
+      flow.walk_count = units
+    } else if units > 0 {
+      flow.pipes.push(pipes[number])
+      flow.units.push(units)
+    }
   }
 
-  Flow { node_count, begin: pipes[0].to, end: pipes[0].from, walk_count: units[0], pipes: used }
+  flow
 }
 
 // Returns the stops that any of the walks make.
 pub fn Flow.stops(self) -> List<Stop> { @pipes.filter_map(pipe => pipe.stop) }
 
-// The flow's nodes are the forks, and then the gates. The first pipe goes from the maze's end to
-// its beginning.
-type Plumbing { node_count: Size, pipes: List<Pipe>, gates: Map<u32, u32> = Map() }
+// Every pipe that a walk could go through. Its nodes are the forks, and then the gates.
+type Plumbing {
+  node_count: Size,
+  begin: u32,
+  end: u32,
+  pipes: List<Pipe> = [],
+  gates: Map<u32, u32> = Map(),  // The first gate of each region that has them.
+}
 
 fn Plumbing.new(maze: Maze, regions: Components, wanted: Set<Int>) -> Plumbing {
   // If a state on a loop shared its fork with one that isn't, a tour could lead to its own
@@ -64,8 +88,9 @@ fn Plumbing.new(maze: Maze, regions: Components, wanted: Set<Int>) -> Plumbing {
     for state in forks.moves.successors(fork) { ways_in[regions.labels[state]] += 1 }
   }
 
-  restart = Pipe { from: forks.after[maze.end], to: forks.after[maze.begin] }
-  var plumbing = Plumbing { node_count: forks.moves.node_count, pipes: [restart] }
+  (begin, end) = (forks.after[maze.begin], forks.after[maze.end])
+  var plumbing = Plumbing { node_count: forks.moves.node_count, begin, end }
+  plumbing.pipes.push(Pipe { from: end, to: begin, role: :restart })
   for region in wanted {
     if ways_in[region] > 1 { plumbing.add_gates(u32(region), forks, regions) }
   }
@@ -79,7 +104,7 @@ fn Plumbing.new(maze: Maze, regions: Components, wanted: Set<Int>) -> Plumbing {
         from: u32(fork),
         to: forks.after[state],
         stop: Stop { state, tours_region: false },
-        units: if ways_in[next] == 1 and wanted.has(Int(next)) { 1 } else { 0 },
+        least_units: if ways_in[next] == 1 and wanted.has(Int(next)) { 1 } else { 0 },
       })
 
       if next != region and plumbing.gates.get(next) is some(gate) {
@@ -96,7 +121,7 @@ fn Plumbing.add_gates(edit self, region: u32, forks: Forks, regions: Components)
   gate = u32(@node_count)
   @node_count += 2
   @gates[region] = gate
-  @pipes.push(Pipe { from: gate, to: gate + 1, units: 1, is_tour: true })
+  @pipes.push(Pipe { from: gate, to: gate + 1, role: :tour, least_units: 1 })
   for fork in Set.of(regions.members(region).map(state => forks.after[state])) {
     if forks.moves.successors(fork).any(state => regions.labels[state] != region) {
       @pipes.push(Pipe { from: gate + 1, to: fork })
@@ -104,13 +129,13 @@ fn Plumbing.add_gates(edit self, region: u32, forks: Forks, regions: Components)
   }
 }
 
-// Returns how many units go through each pipe. The required units are placed first. That leaves
+// Returns how many units go through each pipe. The units that have to are placed first. That leaves
 // some nodes with too many and others with too few, and the rest of the flow evens them out.
 fn cheapest_flow(node_count: Size, pipes: [Pipe], maze: Maze) -> List<u32> {
   var surplus = List.filled(node_count, 0)
   for pipe in pipes {
-    surplus[pipe.from] -= pipe.units
-    surplus[pipe.to] += pipe.units
+    surplus[pipe.from] -= pipe.least_units
+    surplus[pipe.to] += pipe.least_units
   }
 
   source = node_count
@@ -119,20 +144,17 @@ fn cheapest_flow(node_count: Size, pipes: [Pipe], maze: Maze) -> List<u32> {
   var ends = pipes.map(pipe => (Int(pipe.from), Int(pipe.to)))
 
   // Any other walk that went by a tour's pipe would cross the region without paying for its steps.
-  var capacities = pipes.map(pipe => if pipe.is_tour { 0 } else { u32(total) })
+  var capacities = pipes.map(pipe => if pipe.role is :tour { 0 } else { u32(total) })
   for node, units in surplus {
     if units == 0 { continue }
     ends.push(if units > 0 { (source, node) } else { (node, sink) })
     capacities.push(u32(units.abs()))
   }
 
-  var costs = pipes.map(pipe => pipe.steps(maze))
+  var costs = pipes.map(pipe => pipe.cost(maze))
   costs.grow_to(ends.size, 0)
-
-  // No route has as many steps as there are states, so no saving in steps is worth another walk.
-  costs[0] = u32(maze.moves.node_count)
   network =
     Network.from_edges(sink + 1, ends) else panic("the flow has more than 2^30 nodes or edges")
   flow = network.min_cost_flow(source, sink, capacities, costs, total)
-  List.filled_by(pipes.size, number => flow.edge_flows[number] + pipes[number].units)
+  List.filled_by(pipes.size, number => flow.edge_flows[number] + pipes[number].least_units)
 }
