@@ -1,6 +1,6 @@
 // What a plan promises, and the check that each plan passes before it's returned. The check is for
-// the promises that rest on the tour, which isn't proved. It works on the names that the caller
-// gave, and takes nothing from the search on trust.
+// the promises that rest on the building of the walks, which isn't proved. It works on the names
+// that the caller gave, and takes nothing from the search on trust.
 
 part of testwalks
 

@@ -56,7 +56,7 @@ pub fn FlowGraph.edge_pairs(self) -> List<Steps> {
 pub fn FlowGraph.prime_paths(self, search_limit: Size? = none) -> List<Steps> fails TooManyPaths {
   claim if succeeds { @is_exact_list(result, [:prime_paths]) } else { search_limit is not none }
 
-  primes.check_limit(@links, search_limit)
+  primes.check_search_limit(@links, search_limit)
   @listed(primes.prime_paths(@links), proof_only([:prime_paths]))
 }
 
@@ -69,7 +69,7 @@ fn FlowGraph.requirements(self, options: Options) -> List<NodePath> {
   }
 
   // This comes first, since a map with too many prime paths may have too many edge pairs as well.
-  if options.cover.has(:prime_paths) { primes.check_limit(@links, options.search_limit) }
+  if options.cover.has(:prime_paths) { primes.check_search_limit(@links, options.search_limit) }
 
   var found = Set<NodePath>()
   for done, criterion in options.cover {

@@ -2,7 +2,7 @@
 //
 // Each search raises those of the forks that it looked at in vain. But when the goals that are near
 // or quick have gone from a whole site, that would take many searches that each cross all of it. So
-// once they've wasted about as much as it costs, a *survey* works out every bound afresh.
+// once they've wasted about as much as it costs, a *refresh* works out every bound afresh.
 
 part of scout
 
@@ -23,18 +23,18 @@ fn Nearest.later_by(self, time: u32) -> Nearest {
 
 // The forks on the route keep their bounds. If theirs rose alone, every other way to the same place
 // would look better, and the next search would try them all.
-fn Scout.learn_from_route(edit self, left: [u32], last: u32) {
-  var on_route = @marks[last].previous
-  for _, fork in reverse left {
-    if fork == on_route { on_route = @marks[fork].previous } else { @learn_from_moves(fork) }
+fn Scout.learn_from_route(edit self, explored: [u32], last: u32) {
+  var on_route = @signposts[last].previous
+  for _, fork in reverse explored {
+    if fork == on_route { on_route = @signposts[fork].previous } else { @learn_from_moves(fork) }
   }
 }
 
 // There was no time for any goal, from any of these forks.
-fn Scout.learn_from_failure(edit self, left: [u32], budget: Int) {
-  for _, fork in reverse left {
-    edit mark = @marks[fork]
-    mark.via_goal = max(mark.via_goal, budget + 1 - mark.arrival)
+fn Scout.learn_from_failure(edit self, explored: [u32], budget: Int) {
+  for _, fork in reverse explored {
+    edit signpost = @signposts[fork]
+    signpost.via_goal = max(signpost.via_goal, budget + 1 - signpost.arrival)
     @learn_from_moves(fork)
   }
 }
@@ -43,13 +43,13 @@ fn Scout.learn_from_failure(edit self, left: [u32], budget: Int) {
 fn Scout.learn_from_moves(edit self, fork: Int) {
   var via_goal = @soonest_end(fork), nearest = Nearest.here(via_goal)
   for move in @moves.from(fork) {
-    nearest = min(nearest, @marks[move.fork].nearest.later_by(move.time))
-    via_goal = min(via_goal, @marks[move.fork].via_goal + move.time)
+    nearest = min(nearest, @signposts[move.fork].nearest.later_by(move.time))
+    via_goal = min(via_goal, @signposts[move.fork].via_goal + move.time)
   }
 
-  edit mark = @marks[fork]
-  mark.nearest = max(mark.nearest, nearest)
-  mark.via_goal = max(mark.via_goal, via_goal)
+  edit signpost = @signposts[fork]
+  signpost.nearest = max(signpost.nearest, nearest)
+  signpost.via_goal = max(signpost.via_goal, via_goal)
 }
 
 // How soon a walk can end, if it takes one of the fork's own goals.
@@ -62,18 +62,18 @@ fn Scout.soonest_end(self, fork: Int) -> Int {
   soonest
 }
 
-// A survey takes about as long as looking at this many forks.
-fn Scout.survey_cost(self) -> Int { 3 * @marks.size }
+// A refresh takes about as long as looking at this many forks.
+fn Scout.refresh_cost(self) -> Int { 3 * @signposts.size }
 
-fn Scout.survey(edit self, is_goal: fn(Int) -> Bool) {
+fn Scout.refresh_bounds(edit self, is_goal: fn(Int) -> Bool) {
   for edit move in @moves.all { move.may_be_goal = move.may_be_goal and is_goal(move.state) }
-  soonest = List.filled_by(@marks.size, fork => @soonest_end(fork))
+  soonest = List.filled_by(@signposts.size, fork => @soonest_end(fork))
   nearest = @spread(soonest.map(Nearest.here))
 
   // Here a goal only counts as reached once the walk has ended.
   via_goal = @spread(soonest.map(to_end => Nearest { to_goal: to_end, to_end }))
-  for fork, edit mark in @marks {
-    mark = Mark { nearest: nearest[fork], via_goal: via_goal[fork].to_goal }
+  for fork, edit signpost in @signposts {
+    signpost = Signpost { nearest: nearest[fork], via_goal: via_goal[fork].to_goal }
   }
 
   @waste = 0

@@ -38,7 +38,7 @@ type Job {
   time_limit: Int,
 }
 
-// Returns the states of each of the tour's walks that's within the time limit, if those cover every
+// Returns the states of each of the fewest walks that's within the time limit, if those cover every
 // goal. Then any walk that's over the limit was spare.
 fn Job.toured(self) -> List<List<Int>>? {
   fitting = @fitting_walks()
@@ -47,16 +47,16 @@ fn Job.toured(self) -> List<List<Int>>? {
 
 fn Job.fitting_walks(self) -> List<List<Int>> {
   flow = Flow.new(@maze, @regions, Set.of(@checklist.homes))
-  var tour = Tour.new(@maze, @regions, @checklist, flow.stops()), fitting = List<List<Int>>()
+  var tourist = Tourist.new(@maze, @regions, @checklist, flow.stops()), fitting = List<List<Int>>()
   for stops in flow.outlines(@maze) {
-    tour.begin_walk(stops)
-    if @walk_in_time(edit tour) is some(states) {
+    tourist.begin_walk(stops)
+    if @walk_in_time(edit tourist) is some(states) {
       fitting.push(states)
     } else if @checklist.may_have_spares {
       // The later walks depend on what this one covers, and have to be the same as with no limit.
-      tour.skip_rest_of_walk()
+      tourist.skip_rest_of_walk()
     } else {
-      // This walk is needed, so the rest of the tour would be wasted work.
+      // This walk is needed, so building the others would be wasted work.
       break
     }
   }
@@ -64,11 +64,11 @@ fn Job.fitting_walks(self) -> List<List<Int>> {
   fitting
 }
 
-// Collects the tour's current walk, or returns none as soon as it's over the time limit. The whole
-// of such a walk can be far larger than the plan that's packed in its place.
-fn Job.walk_in_time(self, edit tour: Tour) -> List<Int>? {
+// Collects the tourist's current walk, or returns none as soon as it's over the time limit. The
+// whole of such a walk can be far larger than the plan that's packed in its place.
+fn Job.walk_in_time(self, edit tourist: Tourist) -> List<Int>? {
   var states = List<Int>(), time = 0
-  while tour.next_leg() is some(leg) {
+  while tourist.next_leg() is some(leg) {
     time += leg.sum(state => Int(@times[state]))
     if time > @time_limit { return none }
     states.extend(leg)

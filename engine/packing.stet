@@ -16,13 +16,13 @@ fn Job.packed(self, timing: Timing) -> List<List<Int>> {
     checklist.visit(seed)
     front.states = [seed]
     back.states = [seed]
-    var spare = @time_limit - time
+    var time_left = @time_limit - time
     loop {
       // A walk can't come back to a region, so it takes what it can there before it leaves.
-      spare = back.grow(:same_region, spare, edit checklist)
-        else front.grow(:same_region, spare, edit checklist)
-        else back.grow(:anywhere, spare, edit checklist)
-        else front.grow(:anywhere, spare, edit checklist)
+      time_left = back.grow(:same_region, time_left, edit checklist)
+        else front.grow(:same_region, time_left, edit checklist)
+        else back.grow(:anywhere, time_left, edit checklist)
+        else front.grow(:anywhere, time_left, edit checklist)
         else break
     }
 
@@ -36,10 +36,10 @@ fn Job.packed(self, timing: Timing) -> List<List<Int>> {
 
 // Returns the states that complete a goal and fit the limit, each with its quickest walk's time.
 // The slowest come first, since they're the hardest to add to another's walk.
-fn seeds(checklist: Checklist, timing: Timing, limit: Int) -> List<(Int, Int)> {
+fn seeds(checklist: Checklist, timing: Timing, time_limit: Int) -> List<(Int, Int)> {
   var found = List<(Int, Int)>()
   for state in 0..timing.times.size {
-    if checklist.is_wanted(state) and timing.through(state) is some(time) and time <= limit {
+    if checklist.is_wanted(state) and timing.through(state) is some(time) and time <= time_limit {
       found.push((state, time))
     }
   }
@@ -72,11 +72,11 @@ fn Side.tip(self) -> Int { @states[@states.size - 1] }
 
 fn Side.time_to_end(self) -> Int { @ways_out.cost(@tip()) else panic("the tip is usable") }
 
-// Goes on to a near goal that adds no more than `spare` to the walk's time, and returns the
-// time that's then spare. It returns none if there's no such goal.
-fn Side.grow(edit self, range: Range, spare: Int, edit checklist: Checklist) -> Int? {
+// Goes on to a near goal that adds no more than `time_left` to the walk's time, and returns the
+// time that's then left. It returns none if there's no such goal.
+fn Side.grow(edit self, range: Range, time_left: Int, edit checklist: Checklist) -> Int? {
   from = @tip()
-  budget = spare + @time_to_end()
+  budget = time_left + @time_to_end()
   edit scout = if range is :same_region { @same_region } else { @anywhere }
   route = try scout.route(from, budget, state => checklist.is_wanted(state))
   @states.extend(route[1..])

@@ -28,7 +28,7 @@ TooManyPaths is Shown {
 
 // Fails if `prime_paths` would try more paths than the limit. This makes the same search but keeps
 // nothing, since even a few prime paths of a large graph can be long enough to fill the memory.
-pub fn check_limit(links: Links, search_limit: Size?) fails TooManyPaths {
+pub fn check_search_limit(links: Links, search_limit: Size?) fails TooManyPaths {
   claim if fails { search_limit is not none }
 
   limit = search_limit else return
@@ -220,7 +220,7 @@ fn Trail.skip_exits(edit self, terrain: Terrain) {
 
 // Whether the trail has all of a node's successors.
 fn Trail.has_all(self, links: Links, node: Int) -> Bool {
-  proved require @marks(links.node_count)
+  proved require @flags_its_nodes(links.node_count)
   claim result
     == every next in 0..links.node_count { not links.has(node, next) or @nodes.has(next) }
 

@@ -26,14 +26,14 @@ pub type Scout {
   to_end: List<Int>,
   after: List<u32>,  // The fork that each state leads to.
   moves: MoveTable,
-  ways_in: Network,   // The moves backwards, by the same numbers.
-  marks: List<Mark>,  // One for each of the table's forks.
+  ways_in: Network,           // The moves backwards, by the same numbers.
+  signposts: List<Signpost>,  // One for each of the table's forks.
   patience: Int = 0,
-  waste: Int = 0,  // How many forks have been looked at in vain since the last survey.
+  waste: Int = 0,  // How many forks have been looked at in vain since the last refresh.
 }
 
 // What's known of a fork. The bounds count from when a walk arrives at it.
-type Mark {
+type Signpost {
   nearest: Nearest,
   via_goal: Int,  // No walk ends sooner than this, if it passes a goal on its way.
 
@@ -50,12 +50,12 @@ pub fn Scout.new(moves: Graph, times: [u32], time_to_end: fn(Int) -> Int?) -> Sc
   to_end = List.filled_by(times.size, state => time_to_end(state) else no_route)
   table = MoveTable.new(forks, times, state => to_end[state] < no_route)
   ways_in = table.reversed()
-  marks = first_marks(table, to_end)
-  Scout { times, to_end, after: forks.after, moves: table, ways_in, marks }
+  signposts = first_signposts(table, to_end)
+  Scout { times, to_end, after: forks.after, moves: table, ways_in, signposts }
 }
 
 // Until the scout learns better, any state that a fork's moves go through may be a goal.
-fn first_marks(moves: MoveTable, to_end: [Int]) -> List<Mark> {
+fn first_signposts(moves: MoveTable, to_end: [Int]) -> List<Signpost> {
   var soonest = List.filled(moves.fork_count(), no_route)
 
   // A half comes after the fork that it was split from, so going backwards does it first.
@@ -66,7 +66,7 @@ fn first_marks(moves: MoveTable, to_end: [Int]) -> List<Mark> {
     }
   }
 
-  soonest.map(time => Mark { nearest: Nearest.here(time), via_goal: time })
+  soonest.map(time => Signpost { nearest: Nearest.here(time), via_goal: time })
 }
 
 // Returns a route to a goal, with both of its ends, that lets the walk end within `budget` of its
@@ -77,19 +77,19 @@ pub fn Scout.route(edit self, from: Int, budget: Int, is_goal: fn(Int) -> Bool) 
 
   if @to_end[from] > budget { return none }
   if is_goal(from) { return [from] }
-  if @waste > @survey_cost() { @survey(is_goal) }
+  if @waste > @refresh_cost() { @refresh_bounds(is_goal) }
 
   @patience = max(@patience + patience_per_route, least_patience)
   waste_before = @waste
   var outcome = @search(from, budget, :nearest, @patience, is_goal)
   @patience -= @waste - waste_before
   if outcome is :gave_up {
-    outcome = @search(from, budget, :near, @survey_cost(), is_goal)
+    outcome = @search(from, budget, :near, @refresh_cost(), is_goal)
   }
 
   if outcome is :gave_up {
     // With exact bounds, this meets no dead end, and knows at once if there's no goal.
-    @survey(is_goal)
+    @refresh_bounds(is_goal)
     outcome = @search(from, budget, :near, endless_patience, is_goal)
   }
 
@@ -102,7 +102,7 @@ type Aim = nearest | near
 type Outcome = found(List<Int>) | no_goal | gave_up
 
 // Guesses when a search that gets to this fork can get to a goal that there's time for.
-fn Mark.estimate(self, aim: Aim, budget: Int) -> Int {
+fn Signpost.estimate(self, aim: Aim, budget: Int) -> Int {
   is_nearest_in_time = @arrival + @nearest.to_end <= budget
   match aim {
     :nearest => @arrival + @nearest.to_goal + if is_nearest_in_time { 0 } else { 1 }
@@ -129,47 +129,54 @@ fn Scout.search(
   is_goal: fn(Int) -> Bool,
 ) -> Outcome {
   start = @after[from]
-  if @times[from] + @marks[start].via_goal > budget { return :no_goal }
-  var leads = Heap<Lead>(), met: List<u32> = [start], left = List<u32>()
+  if @times[from] + @signposts[start].via_goal > budget { return :no_goal }
+  var leads = Heap<Lead>(), met: List<u32> = [start], explored = List<u32>()
   var outcome = Outcome.no_goal, last = start
-  @marks[start].arrival = @times[from]
-  @marks[start].depth = 0
+  @signposts[start].arrival = @times[from]
+  @signposts[start].depth = 0
   leads.push(Lead { estimate: 0, arrival: @times[from], fork: start, order: 0 }, is_better)
   while leads.pop(is_better) is some(lead) {
-    if lead.arrival > @marks[lead.fork].arrival { continue }
-    depth = @marks[lead.fork].depth
+    if lead.arrival > @signposts[lead.fork].arrival { continue }
+    depth = @signposts[lead.fork].depth
     if @goal_at(lead.fork, budget - lead.arrival, is_goal) is some(goal) {
       last = lead.fork
       outcome = :found(@retrace(from, last, goal))
       break
     }
 
-    if left.size - depth > most_waste {
+    if explored.size - depth > most_waste {
       outcome = :gave_up
       break
     }
 
-    left.push(lead.fork)
+    explored.push(lead.fork)
     for number in @moves.first[lead.fork]..@moves.first[lead.fork + 1] {
       Move { fork, time, .. } = @moves.all[number]
       arrival = lead.arrival + time
-      edit mark = @marks[fork]
-      if arrival >= mark.arrival or arrival + mark.via_goal > budget { continue }
-      mark = Mark { ..mark, arrival, previous: lead.fork, move: u32(number), depth: depth + 1 }
-      estimate = mark.estimate(aim, budget)
+      edit signpost = @signposts[fork]
+      if arrival >= signpost.arrival or arrival + signpost.via_goal > budget { continue }
+      signpost = Signpost {
+        ..signpost,
+        arrival,
+        previous: lead.fork,
+        move: u32(number),
+        depth: depth + 1,
+      }
+
+      estimate = signpost.estimate(aim, budget)
       leads.push(Lead { estimate, arrival, fork, order: u32(met.size) }, is_better)
       met.push(fork)
     }
   }
 
   match outcome {
-    :found(_) => @learn_from_route(left, last)
-    :no_goal => @learn_from_failure(left, budget)
+    :found(_) => @learn_from_route(explored, last)
+    :no_goal => @learn_from_failure(explored, budget)
     :gave_up => {}
   }
 
-  for fork in met { @marks[fork].arrival = no_route }
-  @waste += left.size - @marks[last].depth
+  for fork in met { @signposts[fork].arrival = no_route }
+  @waste += explored.size - @signposts[last].depth
   outcome
 }
 
@@ -188,9 +195,9 @@ fn Scout.goal_at(edit self, fork: Int, budget: Int, is_goal: fn(Int) -> Bool) ->
 fn Scout.retrace(self, from: Int, last: u32, goal: Int) -> List<Int> {
   var route: List<Int> = [goal], at = last
   while at != @after[from] {
-    move = @moves.all[@marks[at].move]
+    move = @moves.all[@signposts[at].move]
     if not move.is_to_half() { route.push(move.state) }
-    at = @marks[at].previous
+    at = @signposts[at].previous
   }
 
   route.push(from)

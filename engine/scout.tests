@@ -64,7 +64,7 @@ test "each route is to the nearest goal that there's time for, as a plain search
   for _ in 0..3 * trial.times.size {
     from = rng.below(trial.times.size)
     budget = rng.below(6 * trial.most)
-    if rng.below(20) == 0 { scout.survey(state => trial.goals.has(state)) }
+    if rng.below(20) == 0 { scout.refresh_bounds(state => trial.goals.has(state)) }
     nearest = trial.nearest(from, budget)
     route = scout.route(from, budget, state => trial.goals.has(state)) else {
       expect nearest is none
@@ -90,14 +90,14 @@ test "an impatient search misses no goal, and leaves the bounds true" (seed: u64
         expect aim is :near or time == nearest
       }
       :no_goal => expect nearest is none
-      :gave_up => scout.survey(state => trial.goals.has(state))
+      :gave_up => scout.refresh_bounds(state => trial.goals.has(state))
     }
   }
 }
 
-test "a survey's bounds are exact" (seed: u64) {
+test "the bounds are exact once they've been refreshed" (seed: u64) {
   var rng = random.new(seed), trial = Trial.new(edit rng), scout = trial.scout()
-  scout.survey(state => trial.goals.has(state))
+  scout.refresh_bounds(state => trial.goals.has(state))
   for from, time in trial.times {
     if trial.goals.has(from) { continue }
     plain = trial.goals.filter_map(goal => {
@@ -105,12 +105,12 @@ test "a survey's bounds are exact" (seed: u64) {
       Nearest { to_goal, to_end: to_goal + (try trial.plain[goal][0]) }
     })
 
-    mark = scout.marks[scout.after[from]]
+    signpost = scout.signposts[scout.after[from]]
     if plain.is_empty() {
-      expect mark.via_goal == no_route
+      expect signpost.via_goal == no_route
     } else {
-      expect mark.nearest.later_by(time) == plain.min()
-      expect mark.via_goal + time == plain.map(each => each.to_end).min()
+      expect signpost.nearest.later_by(time) == plain.min()
+      expect signpost.via_goal + time == plain.map(each => each.to_end).min()
     }
   }
 }

@@ -1,12 +1,12 @@
 // Builds the fewest walks. It follows each one's outline, and wherever that tours a region, keeps
 // going to the nearest goal there that's still uncovered.
 //
-// A tour knows nothing of times. It hands over a walk one *leg* at a time, so that building.stet
-// can watch the time limit, and turn to packing if the walks don't fit.
+// The tourist knows nothing of times. It hands over a walk one *leg* at a time, so that
+// building.stet can watch the time limit, and turn to packing if the walks don't fit.
 
 part of building
 
-type Tour {
+type Tourist {
   maze: read Maze,
   regions: read Components,
   checklist: Checklist,  // The goals that no walk has passed, and that no outline will.
@@ -20,20 +20,25 @@ type Tour {
 }
 
 // `all_stops` has the stops of every walk. No tour needs to visit what a walk will pass anyway.
-fn Tour.new(maze: Maze, regions: Components, take checklist: Checklist, all_stops: [Stop]) -> Tour {
+fn Tourist.new(
+  maze: Maze,
+  regions: Components,
+  take checklist: Checklist,
+  all_stops: [Stop],
+) -> Tourist {
   for stop in all_stops { checklist.visit(stop.state) }
   compass = Compass.new(inside(maze.moves, regions), maze.first_junction)
-  Tour { maze, regions, checklist, compass, search: Search.new(maze.moves.node_count) }
+  Tourist { maze, regions, checklist, compass, search: Search.new(maze.moves.node_count) }
 }
 
 // The walk before has to have given its last leg.
-fn Tour.begin_walk(edit self, take stops: List<Stop>) {
+fn Tourist.begin_walk(edit self, take stops: List<Stop>) {
   @stops = stops
   @stops_made = 0
 }
 
 // Returns the walk's next few states, or none once it has ended.
-fn Tour.next_leg(edit self) -> List<Int>? {
+fn Tourist.next_leg(edit self) -> List<Int>? {
   if @touring_at is some(from) {
     has_goals_here = @checklist.left_in[@regions.labels[from]] > 0
     return if has_goals_here { @go_to_nearest_goal(from) } else { @leave_region(from) }
@@ -43,12 +48,12 @@ fn Tour.next_leg(edit self) -> List<Int>? {
 }
 
 // Goes through the walk's remaining legs, and keeps none of them.
-fn Tour.skip_rest_of_walk(edit self) {
+fn Tourist.skip_rest_of_walk(edit self) {
   while @next_leg() is not none {}
 }
 
 // Makes the next stops, as far as the first that tours its region.
-fn Tour.follow_outline(edit self) -> List<Int> {
+fn Tourist.follow_outline(edit self) -> List<Int> {
   ahead = @stops[@stops_made..]
   var count = ahead.size
   if ahead.find_where(stop => stop.tours_region) is some(at) {
@@ -60,7 +65,7 @@ fn Tour.follow_outline(edit self) -> List<Int> {
   ahead[..count].map(stop => Int(stop.state))
 }
 
-fn Tour.go_to_nearest_goal(edit self, from: Int) -> List<Int> {
+fn Tourist.go_to_nearest_goal(edit self, from: Int) -> List<Int> {
   var route = @compass.route(from, state => @checklist.is_wanted(state))
   for state in route { @checklist.visit(state) }
   @touring_at = route[route.size - 1]
@@ -70,7 +75,7 @@ fn Tour.go_to_nearest_goal(edit self, from: Int) -> List<Int> {
 
 // Returns the states to go through on the way to the next stop, or to the maze's end, by the route
 // with the fewest steps.
-fn Tour.leave_region(edit self, from: Int) -> List<Int> {
+fn Tourist.leave_region(edit self, from: Int) -> List<Int> {
   @touring_at = none
   exit = @stops.get(@stops_made)?.state else u32(@maze.end)
 

@@ -11,7 +11,7 @@ fn open_paths(world: World, plan: Plan) -> List<Text> {
     .filter(path => { world.reach(path).is_coverable and not world.has_run(path) })
 }
 
-// The goal "ab" can be reached in two ways here, and the tour picks the one that takes its own
+// The goal "ab" can be reached in two ways here, and the tourist picks the one that takes its own
 // walk.
 test "a walk that another makes spare is dropped" {
   options = Options { cover: [:edges], impossible: sequences("bb aabb") }
@@ -86,7 +86,7 @@ test "without loops, the walks take as few steps as can be, with the same except
   }
 }
 
-// The tour is greedy, so one plan can be well over the least, and it's the total that shows a
+// The tourist is greedy, so one plan can be well over the least, and it's the total that shows a
 // change. The jobs are fixed, so that the total is the same in each run.
 test "over many small jobs, the walks take at most 8% more steps than the least possible" {
   cover = each(mixes)

@@ -237,7 +237,7 @@ test "if the plan without a limit fits, it's the plan" (seed: u64) {
   expect flow_of(world).plan(Options { ..options, time_limit }) == unlimited
 }
 
-// The tour sends one walk through the slow "x", for an edge that another turns out to cover.
+// The flow sends one walk through the slow "x", for an edge that another turns out to cover.
 test "a walk that's over the limit doesn't matter if it's spare" {
   graph = flow("sf sx xa sq qa ab bf be", "s", "f")
   options = Options {

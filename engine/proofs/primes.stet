@@ -51,14 +51,14 @@ spec fn Trail.last_choice(self, links: Links, depth: Int) -> Int {
   Int(choice)
 }
 
-spec fn Trail.marks(self, node_count: Int) -> Bool {
+spec fn Trail.flags_its_nodes(self, node_count: Int) -> Bool {
   @is_on_trail.size == node_count
     and every node in 0..node_count { @is_on_trail[node] == @nodes.has(node) }
 }
 
 // Whether the trail is empty or a loop-free path, and its fields agree.
 spec fn Trail.fits(self, links: Links) -> Bool {
-  @marks(links.node_count)
+  @flags_its_nodes(links.node_count)
     and (@nodes.is_empty() or is_loop_free(links, @nodes))
     and @choices_made.size == @nodes.size
     and (every depth, made in @choices_made { 0 <= made <= links.successors(@nodes[depth]).size })
