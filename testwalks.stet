@@ -3,7 +3,8 @@
 
 pub module
 
-part numbering, listing, planning, times, pruning, audit, proofs/listing, proofs/planning
+part numbering, listing, options, planning, promises, drafting, pruning, audit
+part proofs/listing, proofs/planning
 
 import graph { Count }
 import ./engine/bans { Bans }
