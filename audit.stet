@@ -23,6 +23,14 @@ fn FlowGraph.passes_audit(self, plan: Plan, options: Options) -> Bool {
     and is_fully_accounted(plan)
 }
 
+// Whether each requirement that a walk lists is in its steps, at the place that it says.
+spec fn Walk.is_truthful(self, requirements: [Steps]) -> Bool {
+  every cover in @covers {
+    cover.requirement < requirements.size
+      and is_at(@steps, requirements[cover.requirement], cover.at)
+  }
+}
+
 fn covers_are_real(walk: Walk, requirements: [Steps]) -> Bool {
   claim result == walk.is_truthful(requirements)
 

@@ -20,10 +20,18 @@ pub data Uncoverable { requirement: Size, reason: Obstacle }
 
 pub type Obstacle = survey.Obstacle
 
-// Returns walks that cover every requirement that can be covered, and lists the rest.
+// Returns walks that cover every requirement that can be covered, and lists the rest. Its claims
+// are the package's promises about a plan, and promises.stet defines their terms.
 pub fn FlowGraph.plan(self, options: Options = Options {}) -> Plan fails BadOptions | TooManyPaths {
+  // It refuses just the options that break a rule, and only gives up if it was told when to.
   claim (fails BadOptions) == not @accepts(options)
   claim if fails TooManyPaths(_) { options.search_limit is not none }
+
+  // The requirements are just what was asked for, and the submitted walks come back as they were.
+  claim if succeeds { @is_exact_list(result.requirements, options.cover) }
+  claim if succeeds { result.reports(options.already_run) }
+
+  // Every new walk is allowed, and within the time limit.
   claim if succeeds {
     every walk in result.walks {
       @is_walk(walk.steps) and avoids(walk.steps, options.impossible)
@@ -31,9 +39,10 @@ pub fn FlowGraph.plan(self, options: Options = Options {}) -> Plan fails BadOpti
   }
 
   claim if succeeds {
-    every walk in result.walks + result.already_run { walk.is_truthful(result.requirements) }
+    every walk in result.walks { options.has_time_for(options.time_of(walk.steps)) }
   }
 
+  // Every walk, new or submitted, has the right covers and the right time.
   claim if succeeds {
     every walk in result.walks + result.already_run { walk.has_exact_covers(result.requirements) }
   }
@@ -42,26 +51,17 @@ pub fn FlowGraph.plan(self, options: Options = Options {}) -> Plan fails BadOpti
     every walk in result.walks + result.already_run { walk.time == options.time_of(walk.steps) }
   }
 
-  claim if succeeds {
-    every walk in result.walks { options.has_time_for(options.time_of(walk.steps)) }
-  }
-
-  claim if succeeds { @is_exact_list(result.requirements, options.cover) }
-  claim if succeeds { result.reports(options.already_run) }
-  claim if succeeds {
-    @rightly_gives_up(result.uncoverable, result.requirements, options)
-  }
-
+  // Each requirement is either covered or rightly listed as uncoverable, and not both.
   claim if succeeds { result.accounts_for_all() }
   claim if succeeds {
-    every index in 0..result.walks.size { is_needed(index, result.walks, result.already_run) }
+    @rightly_gives_up(result.uncoverable, result.requirements, options)
   }
 
   // A tester who runs the plan misses nothing that an allowed walk within their time limit could
   // have exercised.
   claim if succeeds { @misses_nothing(result, options) }
 
-  // Dropping a walk would lose coverage, going by the walks' steps and not by their `covers`.
+  // Dropping a new walk would lose coverage.
   claim if succeeds {
     every index in 0..result.walks.size { result.needs_walk(index, options.already_run) }
   }

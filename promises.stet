@@ -77,14 +77,6 @@ spec fn Plan.believes(self, submitted: [Steps]) -> Bool {
   }
 }
 
-// Whether each requirement that a walk lists is in its steps, at the place that it says.
-spec fn Walk.is_truthful(self, requirements: [Steps]) -> Bool {
-  every cover in @covers {
-    cover.requirement < requirements.size
-      and is_at(@steps, requirements[cover.requirement], cover.at)
-  }
-}
-
 // Whether a walk lists just the requirements that are in its steps, each where it first begins.
 spec fn Walk.has_exact_covers(self, requirements: [Steps]) -> Bool {
   opaque
