@@ -1,5 +1,5 @@
 // Lists the edge pairs and prime paths of a flow graph, and plans a short set of start-to-finish
-// walks that covers every feasible one.
+// walks that covers every feasible one. engine/README.md says how the files lead to a plan.
 
 pub module
 
