@@ -1,7 +1,7 @@
 // Plans large graphs, and checks how many walks and steps they take.
 
-import random
 import testwalks { FlowGraph, Options, Plan, Steps }
+import ./maps
 
 data WrongCount { expected: Int, found: Int }
 
@@ -20,25 +20,15 @@ fn check_steps(plan: Plan, limit: Int) {
 // Each way through a row of two-way choices is a prime path, and needs a walk of its own. One
 // impossible sequence rules out a quarter of them.
 fn row_of_choices() {
-  var edges = List<(Text, Text)>()
-  for n in 0..15 {
-    for side in ["left {n}", "right {n}"] { edges.extend([("{n}", side), (side, "{n + 1}")]) }
-  }
-
-  options = Options { cover: [:prime_paths], impossible: [["left 3", "4", "left 4"]] }
-  plan = FlowGraph.new(edges, ["0"], ["15"]).plan(options)
+  options = Options { cover: [:prime_paths], impossible: [["left 3", "join 4", "left 4"]] }
+  plan = FlowGraph.new(maps.choices(15), ["join 0"], ["join 15"]).plan(options)
   check(24_576, plan.walks.size)
   check(8_192, plan.uncoverable.size)
 }
 
 // If every screen links to every screen, itself included, then one walk covers all the edge pairs.
 fn fully_linked() {
-  var edges = List<(Text, Text)>()
-  for from in 0..40 {
-    for to in 0..40 { edges.push(("{from}", "{to}")) }
-  }
-
-  plan = FlowGraph.new(edges, ["0"], ["39"]).plan(Options { cover: [:edge_pairs] })
+  plan = FlowGraph.new(maps.fully_linked(40), ["0"], ["39"]).plan(Options { cover: [:edge_pairs] })
   check(1, plan.walks.size)
   check(64_000, plan.walks[0].covers.size)
 
@@ -48,9 +38,7 @@ fn fully_linked() {
 
 // One walk has to take each step once, and another has to take each three times in a row.
 fn repeatable_steps() {
-  var edges = List<(Text, Text)>()
-  for n in 0..=2_000 { edges.push(("{n}", "{n}")) }
-  for n in 0..2_000 { edges.push(("{n}", "{n + 1}")) }
+  edges = maps.repeatable_steps(2_000) + [("2000", "2000")]
   plan = FlowGraph.new(edges, ["0"], ["2000"]).plan()
   check(2, plan.walks.size)
   check(4 * 2_001, step_count(plan))
@@ -58,20 +46,13 @@ fn repeatable_steps() {
 
 // The loops from all 300 nodes overlap in 600 steps, and the last of them ends at the finish.
 fn ring() {
-  plan = FlowGraph.new(List.filled_by(300, n => ("{n}", "{(n + 1) % 300}")), ["0"], ["299"]).plan()
+  plan = FlowGraph.new(maps.ring(300), ["0"], ["299"]).plan()
   check(1, plan.walks.size)
   check(600, step_count(plan))
 }
 
-// Each screen links to the next, and to some at random.
 fn screens(count: Int, random_links: Int = 2) -> FlowGraph {
-  var edges = List<(Text, Text)>(), rng = random.new(1)
-  for n in 0..count {
-    edges.push(("{n}", "{(n + 1) % count}"))
-    for _ in 0..random_links { edges.push(("{n}", "{rng.below(count)}")) }
-  }
-
-  FlowGraph.new(edges, ["0"], ["{count - 1}"])
+  FlowGraph.new(maps.screens(count, random_links), ["0"], ["{count - 1}"])
 }
 
 // Nobody knows the least for these, so each limit is 3% over what the plan takes today.
@@ -79,20 +60,15 @@ fn tangled_screens() {
   check_steps(screens(2_000).plan(Options { cover: [:edge_pairs] }), 33_200)
   app = screens(16)
   check_steps(app.plan(), 61_300)
-  impossible = app.edge_pairs().chunks(25).map(pairs => pairs[pairs.size - 1])
-  check_steps(app.plan(Options { impossible }), 45_100)
+  check_steps(app.plan(Options { impossible: maps.every_25th_pair(app) }), 45_100)
 }
 
 // Each way through seven screens that all link to each other is a prime path from the start, and
 // needs a walk of its own. Only one of those tours the screens, and the rest take their quickest
 // way out. The limit is 3% over what the plan takes today.
 fn many_walks_through_a_tangle() {
-  var edges: List<(Text, Text)> = [("start", "0"), ("6", "finish")]
-  for from in 0..7 {
-    for to in 0..7 { edges.push(("{from}", "{to}")) }
-  }
-
-  plan = FlowGraph.new(edges, ["start"], ["finish"]).plan()
+  ends: maps.Edges = [("start", "0"), ("6", "finish")]
+  plan = FlowGraph.new(ends + maps.fully_linked(7), ["start"], ["finish"]).plan()
   check(927, plan.walks.size)
   check_steps(plan, 28_600)
 }
@@ -100,10 +76,9 @@ fn many_walks_through_a_tangle() {
 // One walk visits each page once, and goes home after each. Forbidding it to go straight back to
 // the same page costs nothing.
 fn hub() {
-  var edges = List<(Text, Text)>()
-  for page in 0..50_000 { edges.extend([("home", "{page}"), ("{page}", "home")]) }
+  graph = FlowGraph.new(maps.hub(50_000), ["home"], ["home"])
   impossible: List<Steps> = List.filled_by(50_000, page => ["{page}", "home", "{page}"])
-  plan = FlowGraph.new(edges, ["home"], ["home"]).plan(Options { cover: [:edges], impossible })
+  plan = graph.plan(Options { cover: [:edges], impossible })
   check(1, plan.walks.size)
   check(100_001, step_count(plan))
 }
@@ -111,7 +86,7 @@ fn hub() {
 // Each page also leads to a dead end. One long walk stopped on the middle page, and a short one
 // stopped in the dead end of each page before that.
 fn stopped_early() {
-  var edges = pages("home", 50_000), long_walk = Steps(), already_run = List<Steps>()
+  var edges = maps.hub(50_000, "home "), long_walk = Steps(), already_run = List<Steps>()
   for page in 0..50_000 { edges.push(("home {page}", "error")) }
   for page in 0..=25_000 { long_walk.extend(["home", "home {page}"]) }
   for page in 0..25_000 { already_run.push(["home", "home {page}", "error"]) }
@@ -139,19 +114,9 @@ fn check_limited(graph: FlowGraph, options: Options, most_walks: Int, longest: D
   if took > longest { fail TooSlow { took, limit: longest } }
 }
 
-// Links a list to each of its pages, and each of those to home.
-fn pages(list: Text, count: Int) -> List<(Text, Text)> {
-  var edges = List<(Text, Text)>()
-  for page in 0..count {
-    edges.extend([(list, "{list} {page}"), ("{list} {page}", "home")])
-  }
-
-  edges
-}
-
 // No plan for this can have fewer than 4,737 walks.
 fn limited_hub() {
-  site = FlowGraph.new(pages("home", 300), ["home"], ["home"])
+  site = FlowGraph.new(maps.hub(300, "home "), ["home"], ["home"])
   check(90_900, site.plan().requirements.size)
   check_limited(site, Options { time_limit: 41 }, 5_500, 10s)
 }
@@ -164,7 +129,8 @@ fn limited_site() {
 // Half of the pages are behind one slow step, which a walk has time to take four times. Looking
 // through the quick pages again before each of those would take minutes.
 fn slow_gate() {
-  edges = pages("home", 30_000) + pages("list", 30_000) + [("home", "gate"), ("gate", "list")]
+  pages = maps.hub(30_000, "home ") + maps.fan("list", "home", 30_000, "list ")
+  edges = pages + [("home", "gate"), ("gate", "list")]
   options = Options { cover: [:edges], times: [("gate", 1_000_000)], time_limit: 4_999_999 }
   check_limited(FlowGraph.new(edges, ["home"], ["home"]), options, 7_500, 20s)
 }
@@ -173,7 +139,7 @@ fn slow_gate() {
 fn many_ways_in_and_out() {
   starts = List.filled_by(2_000, n => "in {n}")
   finishes = List.filled_by(2_000, n => "out {n}")
-  var edges = pages("home", 50_000)
+  var edges = maps.hub(50_000, "home ")
   for n in 0..2_000 { edges.extend([("in {n}", "home"), ("home", "out {n}")]) }
   options = Options { cover: [:edges], time_limit: 43 }
   check_limited(FlowGraph.new(edges, starts, finishes), options, 2_500, 20s)

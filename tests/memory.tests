@@ -3,15 +3,11 @@
 import random
 import tasks
 import testwalks { Criterion, FlowGraph, Options, Steps, TooManyPaths }
+import /test/maps
 
 fn megabytes(count: Int) -> tasks.Limits { tasks.Limits { memory: count << 20 } }
 
-// A home page that links to each of the other pages, which all link back.
-fn hub(pages: Size) -> FlowGraph {
-  var edges = List<(Text, Text)>()
-  for page in 0..pages { edges.extend([("home", "{page}"), ("{page}", "home")]) }
-  FlowGraph.new(edges, ["home"], ["home"])
-}
+fn hub(pages: Size) -> FlowGraph { FlowGraph.new(maps.hub(pages), ["home"], ["home"]) }
 
 test "a plan meets its search limit before it lists a hub's edge pairs" {
   site = hub(2_000)
@@ -20,13 +16,7 @@ test "a plan meets its search limit before it lists a hub's edge pairs" {
 }
 
 test "a search that meets its limit hasn't filled the memory with long paths" {
-  var edges = List<(Text, Text)>(), rng = random.new(1)
-  for page in 0..1_000 {
-    edges.push(("{page}", "{(page + 1) % 1_000}"))
-    for _ in 0..9 { edges.push(("{page}", "{rng.below(1_000)}")) }
-  }
-
-  site = FlowGraph.new(edges, ["0"], ["999"])
+  site = FlowGraph.new(maps.screens(1_000, 9), ["0"], ["999"])
   expect tasks.isolated(megabytes(8), () => site.prime_paths(100_000)) fails TooManyPaths { .. }
 }
 
@@ -142,11 +132,7 @@ fn random_corridor(edit rng: random.Rng, pages: Size) -> Job {
     ("a end", "finish"),
     ("b end", "finish"),
   ]
-  for list in ["a", "b"] {
-    for page in 0..pages {
-      edges.extend([(list, "{list} {page}"), ("{list} {page}", "{list} end")])
-    }
-  }
+  for list in ["a", "b"] { edges.append(maps.fan(list, "{list} end", pages, "{list} ")) }
 
   to: Text = if rng.below(2) == 0 { "a" } else { "b" }
   corridor: Steps = ["a end"] + List.filled_by(pages, step => "{step}") + [to]

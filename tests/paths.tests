@@ -1,5 +1,6 @@
 import random
 import testwalks { Criterion, FlowGraph, Options, TooManyPaths }
+import /test/maps
 import ./helpers { flow, flow_of, options_of, spelled, words_of }
 import ./model
 
@@ -33,7 +34,7 @@ test "the search is within its limit just when the model's count is" (seed: u64)
 
 test "the limit is exact however long the paths are" {
   size = each(15, 16, 17, 63, 64, 65, 100)
-  ring = FlowGraph.new(List.filled_by(size, n => ("{n}", "{(n + 1) % size}")), ["0"], ["0"])
+  ring = FlowGraph.new(maps.ring(size), ["0"], ["0"])
   expect ring.prime_paths(size * size).size == size
   expect ring.prime_paths(size * size - 1) fails TooManyPaths { .. }
 }
