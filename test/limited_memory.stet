@@ -2,15 +2,15 @@
 
 import tasks
 import testwalks { FlowGraph, Options }
-import ./checks { check }
+import ./checks { check, check_count }
 import ./maps
 
 fn main() {
   graph = FlowGraph.new(maps.list_with_way_back(50_000, 1_000), ["list"], ["done"])
   options = Options { cover: [:edges], time_limit: 30 }
   plan = tasks.isolated(tasks.Limits { memory: 200 << 20 }, () => graph.plan(options))
-  check(plan.walks.size == 50_000, "it took {plan.walks.size} walks")
+  check_count("walks", plan.walks.size, 50_000)
   check(plan.walks.all(walk => walk.steps.size == 3), "a walk went the long way")
-  check(plan.uncoverable.size == 1_001, "{plan.uncoverable.size} edges were uncoverable")
+  check_count("uncoverable", plan.uncoverable.size, 1_001)
   check(plan.uncoverable.all(each => each.reason == :too_long(1_006)), "a reason was wrong")
 }

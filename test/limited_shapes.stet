@@ -1,9 +1,8 @@
 // A limited plan takes seconds, whatever is left once the goals that are near and quick have gone.
 
 import random
-import tasks
 import testwalks { FlowGraph, Options }
-import ./checks { check, cpu }
+import ./checks { check, plan_within }
 import ./maps
 
 const pages = 1_500
@@ -28,7 +27,7 @@ fn random_site(edit rng: random.Rng) {
   if not has_times or rng.below(3) == 0 { edges.append(maps.archive(400 + rng.below(400))) }
   options.time_limit = 3_000 + rng.below(2_000)
   graph = FlowGraph.new(edges, ["0"], ["{pages - 1}"])
-  plan = tasks.isolated(cpu(20s), () => graph.plan(options))
+  plan = plan_within(20s, graph, options)
   check(plan.walks.size > 1, "the limit made no difference")
 }
 

@@ -1,8 +1,7 @@
 // A time limit doesn't turn a plan of seconds into one of minutes.
 
-import tasks
 import testwalks { FlowGraph, Options }
-import ./checks { check, cpu }
+import ./checks { check_at_most, check_count, plan_within }
 import ./maps { Edges }
 
 // Each limit is 5% over what the plan took when it was slow.
@@ -13,12 +12,11 @@ fn check_site(edges: Edges, options: Options, expected: Expected) {
 
   // Each takes about 8 s, and 30 s is the most that's wanted. This leaves room for a slower
   // machine.
-  plan = tasks.isolated(cpu(45s), () => graph.plan(Options { ..options, cover: [:edge_pairs] }))
-  check(plan.requirements.size == expected.requirements, "wrong requirements")
-  check(plan.uncoverable.is_empty(), "some requirements were uncoverable")
-  check(plan.walks.size <= expected.most_walks, "it took {plan.walks.size} walks")
-  time = plan.walks.sum(walk => walk.time)
-  check(time <= expected.most_time, "the walks take {time} in all")
+  plan = plan_within(45s, graph, Options { ..options, cover: [:edge_pairs] })
+  check_count("requirements", plan.requirements.size, expected.requirements)
+  check_count("uncoverable", plan.uncoverable.size, 0)
+  check_at_most("walks", plan.walks.size, expected.most_walks)
+  check_at_most("time in all", plan.walks.sum(walk => walk.time), expected.most_time)
 }
 
 fn a_few_slow_pages() {

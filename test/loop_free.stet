@@ -1,18 +1,17 @@
 // A large map with no loops gets its fewest walks and steps in seconds.
 
 import random
-import tasks
 import testwalks { Criterion, FlowGraph, Options }
-import ./checks { check, cpu }
+import ./checks { check_count, plan_within, step_count }
 import ./maps
 
 fn five_thousand_pages() {
   graph = FlowGraph.new(maps.loop_free(5_000, 9, 100), ["0"], ["4999"])
-  plan = tasks.isolated(cpu(30s), () => graph.plan(Options { cover: [:edge_pairs] }))
-  check(plan.requirements.size == 450_845 and plan.uncoverable.is_empty(), "wrong requirements")
-  check(plan.walks.size == 4_963, "it took {plan.walks.size} walks")
-  steps = plan.walks.sum(walk => walk.steps.size)
-  check(steps == 581_826, "it took {steps} steps")
+  plan = plan_within(30s, graph, Options { cover: [:edge_pairs] })
+  check_count("requirements", plan.requirements.size, 450_845)
+  check_count("uncoverable", plan.uncoverable.size, 0)
+  check_count("walks", plan.walks.size, 4_963)
+  check_count("steps", step_count(plan), 581_826)
 }
 
 // The walks take 53 steps on average. If one were much longer than the rest, this limit would call
@@ -20,7 +19,7 @@ fn five_thousand_pages() {
 fn even_walks() {
   graph = FlowGraph.new(maps.loop_free(1_000, 4, 50), ["0"], ["999"])
   plan = graph.plan(Options { cover: [:edge_pairs], time_limit: 61 })
-  check(plan.walks.size == 637, "it took {plan.walks.size} walks")
+  check_count("walks", plan.walks.size, 637)
 }
 
 // Each map has about 150,000 requirements, and may be long or wide. Some have a few pages that link
@@ -40,7 +39,7 @@ fn random_map(edit rng: random.Rng) {
     options.impossible = graph.edge_pairs().chunks(200).map(some_pairs => some_pairs[0])
   }
 
-  _ = tasks.isolated(cpu(10s), () => graph.plan(options))
+  _ = plan_within(10s, graph, options)
 }
 
 fn main() {
