@@ -1,5 +1,5 @@
 import testwalks { Options, Plan }
-import ./helpers { flow, sequences, steps, walks_of }
+import ./helpers { flow, refusal, sequences, steps, walks_of }
 
 fn while_loop_after(runs: Str, impossible: Str = "") -> Plan {
   options = Options { already_run: sequences(runs), impossible: sequences(impossible) }
@@ -34,10 +34,6 @@ test "a walk that was run has to follow real edges from a start" {
 }
 
 test "a refusal names the impossible sequence that a walk went through" {
-  _ = while_loop_after("saf sabaf", impossible: "bab baf") catch e {
-    expect "{e}" == "already_run[1] has the impossible sequence b > a > f"
-    return
-  }
-
-  expect false
+  expect refusal(() => while_loop_after("saf sabaf", impossible: "bab baf"))
+    == "already_run[1] has the impossible sequence b > a > f"
 }

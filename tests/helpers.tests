@@ -1,6 +1,6 @@
-// Short ways to write graphs and paths. Each node's name is one character, so "sab" is a path.
+// What the tests share. Each node's name is one character, so "sab" is a path.
 
-import testwalks { FlowGraph, Obstacle, Options, Plan, Steps }
+import testwalks { BadGraph, BadOptions, FlowGraph, Obstacle, Options, Plan, Steps, TooManyPaths }
 import ./model { World }
 
 pub fn steps(word: Str) -> Steps { word.char_list().map(letter => "{letter}") }
@@ -20,6 +20,18 @@ pub fn flow_of(world: World) -> FlowGraph {
   flow(world.edges.join(" "), world.starts, world.finishes)
 }
 
+// README.md's shop, with home, item, cart and paid.
+pub fn small_shop(options: Options) -> Plan {
+  impossible = sequences("hcp") + options.impossible
+  flow("hi hc ic ci cp", "h", "p").plan(Options { ..options, impossible })
+}
+
+// Returns the words with which a call is refused.
+pub fn refusal(call: fn() -> Plan fails BadGraph | BadOptions | TooManyPaths) -> Text {
+  _ = call() catch e { return "{e}" }
+  "accepted"
+}
+
 pub fn walks_of(plan: Plan) -> List<Text> { plan.walks.map(walk => walk.steps.join("")) }
 
 // How many steps each new walk has, fewest first.
@@ -37,6 +49,19 @@ pub fn options_of(world: World) -> Options {
     already_run: world.already_run.map(steps),
     times: world.times,
   }
+}
+
+// The requirements that the new walks have to cover.
+pub fn open_paths(world: World, plan: Plan) -> List<Text> {
+  words_of(plan.requirements)
+    .filter(path => { world.reach(path).is_coverable and not world.has_run(path) })
+}
+
+// Whether each new walk is the only one to contain some requirement that it has to cover.
+pub fn needs_every_walk(world: World, plan: Plan) -> Bool {
+  walks = walks_of(plan)
+  open = open_paths(world, plan)
+  walks.all(walk => open.any(path => walks.filter(each => each.contains(path)) == [walk]))
 }
 
 // Walks that cover these cover the rest of the paths too.

@@ -1,15 +1,9 @@
-import testwalks { Criterion, Options, Plan }
+import testwalks { Criterion, Options }
 import ./helpers {
-  flow, flow_of, has_goal_inside_impossible, options_of, outermost, sequences, step_counts,
-  walks_of, words_of,
+  flow, flow_of, has_goal_inside_impossible, needs_every_walk, open_paths, options_of, outermost,
+  sequences, step_counts, walks_of,
 }
 import ./model { World }
-
-// The requirements that the new walks have to cover.
-fn open_paths(world: World, plan: Plan) -> List<Text> {
-  words_of(plan.requirements)
-    .filter(path => { world.reach(path).is_coverable and not world.has_run(path) })
-}
 
 // The goal "ab" can be reached in two ways here, and the tourist picks the one that takes its own
 // walk.
@@ -53,11 +47,7 @@ test "no walk can be dropped without losing coverage" (seed: u64) {
   world = model.random_job(seed, 6)
   for cover in mixes {
     plan = flow_of(world).plan(Options { ..options_of(world), cover })
-    walks = walks_of(plan)
-    open = open_paths(world, plan)
-    for walk in walks {
-      expect open.any(path => walks.filter(each => each.contains(path)) == [walk])
-    }
+    expect needs_every_walk(world, plan)
   }
 }
 

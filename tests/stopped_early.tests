@@ -1,13 +1,7 @@
 import random
 import testwalks { Criterion, Options, Plan, Walk }
-import ./helpers { blocked, flow, flow_of, options_of, sequences, walks_of }
+import ./helpers { blocked, flow, flow_of, options_of, refusal, sequences, small_shop, walks_of }
 import ./model
-
-// README.md's shop, with home, item, cart and paid.
-fn small_shop(options: Options) -> Plan {
-  impossible = sequences("hcp") + options.impossible
-  flow("hi hc ic ci cp", "h", "p").plan(Options { ..options, impossible })
-}
 
 fn after(runs: Str, cover: [Criterion] = Criterion.all) -> Options {
   Options { cover, already_run: sequences(runs) }
@@ -59,17 +53,14 @@ test "a walk that stopped early counts under a time limit" {
   expect blocked(plan) == [("hcp", :has_impossible_sequence), ("ici", :too_long(12))]
 }
 
-fn refusal(options: Options) -> Text {
-  _ = small_shop(options) catch e { return "{e}" }
-  "accepted"
-}
-
-test "the other refusals keep their words" {
-  expect refusal(Options { already_run: [[]] }) == "already_run[0] is empty"
-  expect refusal(after("ic")) == "already_run[0] doesn't begin at a start"
-  expect refusal(after("hp")) == "already_run[0] goes from \"h\" to \"p\", which isn't an edge"
-  expect refusal(after("ht")) == "already_run[0] has \"t\", which isn't in the graph"
-  expect refusal(Options { ..after("hcic"), impossible: sequences("cic") })
+test "the refusal of a submitted walk says which walk and why" {
+  expect refusal(() => small_shop(Options { already_run: [[]] })) == "already_run[0] is empty"
+  expect refusal(() => small_shop(after("ic"))) == "already_run[0] doesn't begin at a start"
+  expect refusal(() => small_shop(after("hp")))
+    == "already_run[0] goes from \"h\" to \"p\", which isn't an edge"
+  expect refusal(() => small_shop(after("ht")))
+    == "already_run[0] has \"t\", which isn't in the graph"
+  expect refusal(() => small_shop(Options { ..after("hcic"), impossible: sequences("cic") }))
     == "already_run[0] has the impossible sequence c > i > c"
 }
 

@@ -1,19 +1,13 @@
 import random
 import testwalks { Criterion, FlowGraph, Obstacle, Options, Plan }
 import ./helpers {
-  blocked, flow, flow_of, has_goal_inside_impossible, options_of, outermost, sequences, step_counts,
-  walks_of, words_of,
+  blocked, flow, flow_of, has_goal_inside_impossible, needs_every_walk, options_of, outermost,
+  sequences, small_shop, step_counts, walks_of, words_of,
 }
 import ./model { World }
 
-// README.md's shop, with home, item, cart and paid.
-fn small_shop(cover: Criterion, time_limit: Int?, already_run: Str = "") -> Plan {
-  flow("hi hc ic ci cp", "h", "p").plan(Options {
-    cover: [cover],
-    impossible: sequences("hcp"),
-    already_run: sequences(already_run),
-    time_limit,
-  })
+fn limited(criterion: Criterion, time_limit: Int?) -> Options {
+  Options { cover: [criterion], time_limit }
 }
 
 fn timed_walks(plan: Plan) -> Text {
@@ -21,24 +15,24 @@ fn timed_walks(plan: Plan) -> Text {
 }
 
 test "a walk may take exactly the limit, and what needs more is too long" {
-  five = small_shop(:edge_pairs, 5)
+  five = small_shop(limited(:edge_pairs, 5))
   expect timed_walks(five) == "hcicp=5 hicp=4"
   expect blocked(five) == [("hcp", :has_impossible_sequence), ("ici", :too_long(6))]
 
-  six = small_shop(:edge_pairs, 6)
+  six = small_shop(limited(:edge_pairs, 6))
   expect timed_walks(six) == "hcicp=5 hicicp=6"
   expect blocked(six) == [("hcp", :has_impossible_sequence)]
-  expect small_shop(:edge_pairs, 7) == small_shop(:edge_pairs, none)
+  expect small_shop(limited(:edge_pairs, 7)) == small_shop(limited(:edge_pairs, none))
 }
 
 test "the time that's needed counts the way round an impossible sequence" {
-  plan = small_shop(:edges, 4)
+  plan = small_shop(limited(:edges, 4))
   expect timed_walks(plan) == "hicp=4"
   expect blocked(plan) == [("hc", :too_long(5)), ("ci", :too_long(5))]
 }
 
 test "a submitted walk may be over the limit, and what it covers isn't too long" {
-  plan = small_shop(:edge_pairs, 4, already_run: "hcicicp")
+  plan = small_shop(Options { ..limited(:edge_pairs, 4), already_run: sequences("hcicicp") })
   expect plan.already_run.map(walk => walk.time) == [7]
   expect timed_walks(plan) == "hicp=4"
   expect blocked(plan) == [("hcp", :has_impossible_sequence)]
@@ -178,10 +172,10 @@ test "a walk that has to take some way in or out is filled before it leaves the 
   expect plan.walks.map(walk => walk.time) == [7, 7]
 }
 
-data Job { world: World, options: Options, unlimited: Plan }
+data LimitedJob { world: World, options: Options, unlimited: Plan }
 
 // The limit is at most just over the longest walk's time, and is often just what some path needs.
-fn random_job(seed: u64) -> Job {
+fn random_limited_job(seed: u64) -> LimitedJob {
   var rng = random.new(seed), world = model.random_world(edit rng, 6)
   world.add_lone_nodes(edit rng)
   world.add_impossible(edit rng)
@@ -196,11 +190,11 @@ fn random_job(seed: u64) -> Job {
   needs = words_of(unlimited.requirements).filter_map(path => world.least_time(path))
   near = [longest, 1 + rng.below(longest), rng.choice(needs) else 1][rng.below(3)]
   time_limit = max(1, near + rng.below(3) - 1)
-  Job { world, options: Options { ..options, time_limit }, unlimited }
+  LimitedJob { world, options: Options { ..options, time_limit }, unlimited }
 }
 
 test "a limited plan covers what fits, and gives the model's least time for the rest" (seed: u64) {
-  Job { world, options, unlimited } = random_job(seed)
+  LimitedJob { world, options, unlimited } = random_limited_job(seed)
   limit = options.time_limit else panic("each job has one")
   plan = flow_of(world).plan(options)
   expect plan.requirements == unlimited.requirements and plan.already_run == unlimited.already_run
@@ -222,17 +216,12 @@ test "a limited plan covers what fits, and gives the model's least time for the 
 }
 
 test "no walk of a limited plan can be dropped" (seed: u64) {
-  Job { world, options, .. } = random_job(seed)
-  plan = flow_of(world).plan(options)
-  walks = walks_of(plan) + world.already_run
-  for walk in walks_of(plan) {
-    expect words_of(plan.requirements)
-      .any(path => walks.filter(each => each.contains(path)) == [walk])
-  }
+  LimitedJob { world, options, .. } = random_limited_job(seed)
+  expect needs_every_walk(world, flow_of(world).plan(options))
 }
 
 test "if the plan without a limit fits, it's the plan" (seed: u64) {
-  Job { world, options, unlimited } = random_job(seed)
+  LimitedJob { world, options, unlimited } = random_limited_job(seed)
   time_limit = unlimited.walks.map(walk => walk.time).max() else 1
   expect flow_of(world).plan(Options { ..options, time_limit }) == unlimited
 }
@@ -253,7 +242,7 @@ test "a walk that's over the limit doesn't matter if it's spare" {
 
 // The usual plan is kept if it fits, so this has the same exception as its fewest walks.
 test "no walk has time left to go on with the whole of a later one" (seed: u64) {
-  Job { world, options, .. } = random_job(seed)
+  LimitedJob { world, options, .. } = random_limited_job(seed)
   limit = options.time_limit else panic("each job has one")
   plan = flow_of(world).plan(options)
   walks = walks_of(plan)

@@ -1,14 +1,9 @@
 import random
 import testwalks { Options, Plan, TooManyPaths }
-import ./helpers { flow, flow_of, options_of, sequences, walks_of }
+import ./helpers { flow, flow_of, options_of, refusal, sequences, walks_of }
 import ./model
 
 fn ring_plan(options: Options) -> Plan { flow("ab bc ca", "a", "c").plan(options) }
-
-fn refusal(options: Options) -> Text {
-  _ = ring_plan(options) catch e { return "{e}" }
-  "accepted"
-}
 
 test "with no times, a walk's time is its number of steps" {
   plan = ring_plan(Options { already_run: sequences("abc") })
@@ -26,21 +21,22 @@ test "a time has to be for a node, in range, and the only one for that node" {
   expect ring_plan(Options { times: [("z", 1)] }) fails :times(0, :unknown_node("z"))
   expect ring_plan(Options { times: [("a", 2), ("a", 3)] }) fails :times(1, :conflict("a", 3, 2))
   time = each(0, -1, 1_000_001, Int.min_value(), Int.max_value())
-  expect refusal(Options { times: [("a", time)] })
+  expect refusal(() => ring_plan(Options { times: [("a", time)] }))
     == "times[0] gives \"a\" a time of {time}, which isn't from 1 to 1,000,000"
 }
 
 test "a refusal says which time and why" {
-  expect refusal(Options { times: [("a", 1), ("z", 0)] })
+  expect refusal(() => ring_plan(Options { times: [("a", 1), ("z", 0)] }))
     == "times[1] is for \"z\", which isn't in the graph"
-  expect refusal(Options { times: [("a", 1), ("b", 5), ("a", 3)] })
+  expect refusal(() => ring_plan(Options { times: [("a", 1), ("b", 5), ("a", 3)] }))
     == "times[2] gives \"a\" a time of 3, but it was already given 1"
 }
 
 test "a limit has to be at least 1" {
   limit = each(0, -1, Int.min_value())
   expect ring_plan(Options { time_limit: limit }) fails :time_limit(_)
-  expect refusal(Options { time_limit: limit }) == "time_limit is {limit}, which is below 1"
+  expect refusal(() => ring_plan(Options { time_limit: limit }))
+    == "time_limit is {limit}, which is below 1"
 }
 
 test "a huge limit changes nothing, and the search limit is met as before" {
