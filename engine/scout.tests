@@ -95,7 +95,7 @@ test "an impatient search misses no goal, and leaves the bounds true" (seed: u64
   }
 }
 
-test "the bounds are exact once they've been refreshed" (seed: u64) {
+test "the scout's bounds are exact once they've been refreshed" (seed: u64) {
   var rng = random.new(seed), trial = Trial.new(edit rng), scout = trial.scout()
   scout.refresh_bounds(state => trial.goals.has(state))
   for from, time in trial.times {

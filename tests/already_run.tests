@@ -6,7 +6,7 @@ fn while_loop_after(runs: Str, impossible: Str = "") -> Plan {
   flow("sa ab ba af", "s", "f").plan(options)
 }
 
-test "only what's left gets a new walk" {
+test "only what the submitted walks missed gets a new walk" {
   expect walks_of(while_loop_after("saf")) == ["sababaf"]
   expect walks_of(while_loop_after("sababaf")) == ["saf"]
   expect walks_of(while_loop_after("saf sabaf")) == ["sababaf"]

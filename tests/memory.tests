@@ -37,7 +37,7 @@ fn random_site(edit rng: random.Rng, pages: Size) -> FlowGraph {
   FlowGraph.new(edges, ["0"], ["0"])
 }
 
-test "giving up takes little memory, whatever the map, the criteria and the limit" (seed: u64) {
+test "going past the search limit takes little memory, whatever the map and criteria" (seed: u64) {
   var rng = random.new(seed)
   site = random_site(edit rng, 400 + rng.below(200))
   var cover: List<Criterion> = [:prime_paths]
@@ -107,13 +107,13 @@ test "a plan's memory follows the size of its input and its answer, whatever the
   check_memory(random_shop(edit rng, 600 + rng.below(200)), "list 0", "list 0")
 }
 
-test "so does a limited plan's" (seed: u64) {
+test "a limited plan's memory follows its input and its answer, whatever the hubs" (seed: u64) {
   var rng = random.new(seed), job = random_shop(edit rng, 600 + rng.below(200))
   job.options.time_limit = 3 + rng.below(100)
   check_memory(job, "list 0", "list 0")
 }
 
-test "a limited plan for a hub takes little memory, however large the numbers" {
+test "a limited plan for a hub takes little memory, however large its times and limit" {
   site = hub(2_000)
   time = each(1, 1_000_000)
   times = List.filled_by(2_000, page => ("{page}", time))

@@ -18,7 +18,7 @@ test "a node with no edges is a prime path" {
   expect spelled(flow("sf", "sa", "fa").prime_paths()) == "sf a"
 }
 
-test "the search stops at its limit" {
+test "the search for prime paths stops at its limit" {
   triangle = flow("ab bc ca", "a", "c")
   expect spelled(triangle.prime_paths(search_limit: 9)) == "abca bcab cabc"
   expect triangle.prime_paths(search_limit: 8) fails TooManyPaths { search_limit: 8 }
@@ -32,7 +32,7 @@ test "the search is within its limit just when the model's count is" (seed: u64)
   expect flow_of(world).prime_paths(tried - 1) fails TooManyPaths { .. }
 }
 
-test "the limit is exact however long the paths are" {
+test "the search limit is exact however long the paths are" {
   size = each(15, 16, 17, 63, 64, 65, 100)
   ring = FlowGraph.new(maps.ring(size), ["0"], ["0"])
   expect ring.prime_paths(size * size).size == size
@@ -44,7 +44,7 @@ test "a long chain takes a short search" {
   expect chain.prime_paths(search_limit: 100_001).map(path => path.size) == [50_001]
 }
 
-test "the lists match the model's" (seed: u64) {
+test "the edge pairs and prime paths match the model's" (seed: u64) {
   var rng = random.new(seed)
   world = model.random_world(edit rng, 7)
   expect words_of(flow_of(world).edge_pairs()).sorted() == world.edge_pairs().sorted()

@@ -64,7 +64,9 @@ test "there are as few walks as can be, unless a goal is inside an impossible se
   }
 }
 
-test "without loops, the walks take as few steps as can be, with the same exception" (seed: u64) {
+test "without loops, the steps are the fewest, unless a goal is inside an impossible sequence" (
+  seed: u64,
+) {
   world = model.random_loop_free_job(seed)
   for cover in mixes {
     plan = flow_of(world).plan(Options { ..options_of(world), cover })

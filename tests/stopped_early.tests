@@ -64,7 +64,7 @@ test "the refusal of a submitted walk says which walk and why" {
     == "already_run[0] has the impossible sequence c > i > c"
 }
 
-test "the other refusals keep their order" {
+test "a submitted walk with several flaws is refused for the one that's checked first" {
   impossible = sequences("cic")
   expect small_shop(Options { ..after("h cicht"), impossible }) fails :already_run(
     1,
@@ -87,7 +87,7 @@ test "what a walk covered on its way into a dead end isn't listed as uncoverable
   expect walks_of(plan) == ["sf"]
 }
 
-test "nor is what it covered just short of an impossible sequence" {
+test "what a walk covered just short of an impossible sequence isn't listed as uncoverable" {
   options = Options { ..after("sab", [:edges]), impossible: sequences("sabf") }
   plan = flow("sa ab bf", "s", "f").plan(options)
   expect blocked(plan) == [("bf", :no_way_from_a_start)]

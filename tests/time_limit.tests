@@ -48,7 +48,7 @@ test "the quickest walk needn't have the fewest steps" {
   expect timed_walks(graph.plan(options)) == "sabmf=5 swmf=13"
 }
 
-test "what fits is covered though it's part of what doesn't, and the other reasons come first" {
+test "what fits is covered though it's part of what doesn't, and too long is the last reason" {
   graph = flow("xs sf sd", "xs", "f")
   two = graph.plan(Options { time_limit: 2 })
   expect timed_walks(two) == "sf=2"
@@ -155,13 +155,13 @@ test "a shop of 14 screens takes few walks of 30 steps" {
   expect plan.walks.all(walk => walk.steps.size <= 30)
 }
 
-test "nine of that shop's requirements need more than 20 steps" {
+test "nine requirements in the shop of 14 screens need more than 20 steps" {
   expect too_long(large_shop(20)).size == 9
   expect too_long(large_shop(20)).max()
     == (25, "declined>payment>shipping>address>cart>item>search>home>login>forgot")
 }
 
-test "a limit that the longest walk only just breaks costs no more walks in that shop" {
+test "a limit just under the longest walk costs no more walks in the shop of 14 screens" {
   expect large_shop(none).walks.map(walk => walk.time).max() == 359
   expect large_shop(358).walks.size == large_shop(none).walks.size
 }
@@ -240,7 +240,8 @@ test "a walk that's over the limit doesn't matter if it's spare" {
   expect graph.plan(Options { ..options, time_limit: 5 }) == graph.plan(options)
 }
 
-// The usual plan is kept if it fits, so this has the same exception as its fewest walks.
+// The plan without a limit is kept if it fits, and it can have more walks than it needs if a goal
+// is inside an impossible sequence.
 test "no walk has time left to go on with the whole of a later one" (seed: u64) {
   LimitedJob { world, options, .. } = random_limited_job(seed)
   limit = options.time_limit else panic("each job has one")

@@ -25,21 +25,21 @@ test "a time has to be for a node, in range, and the only one for that node" {
     == "times[0] gives \"a\" a time of {time}, which isn't from 1 to 1,000,000"
 }
 
-test "a refusal says which time and why" {
+test "the refusal of a time says which entry and why" {
   expect refusal(() => ring_plan(Options { times: [("a", 1), ("z", 0)] }))
     == "times[1] is for \"z\", which isn't in the graph"
   expect refusal(() => ring_plan(Options { times: [("a", 1), ("b", 5), ("a", 3)] }))
     == "times[2] gives \"a\" a time of 3, but it was already given 1"
 }
 
-test "a limit has to be at least 1" {
+test "a time limit has to be at least 1" {
   limit = each(0, -1, Int.min_value())
   expect ring_plan(Options { time_limit: limit }) fails :time_limit(_)
   expect refusal(() => ring_plan(Options { time_limit: limit }))
     == "time_limit is {limit}, which is below 1"
 }
 
-test "a huge limit changes nothing, and the search limit is met as before" {
+test "a huge time limit changes no walk, and doesn't lift the search limit" {
   options = Options {
     times: [("a", 2), ("a", 2)],
     time_limit: each(1_000_000_000_000, Int.max_value()),
