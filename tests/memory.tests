@@ -3,7 +3,7 @@
 import random
 import tasks
 import testwalks { Criterion, FlowGraph, Options, Steps, TooManyPaths }
-import /test/maps
+import ../test/maps
 
 fn megabytes(count: Int) -> tasks.Limits { tasks.Limits { memory: count << 20 } }
 

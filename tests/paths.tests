@@ -1,6 +1,6 @@
 import random
 import testwalks { Criterion, FlowGraph, Options, TooManyPaths }
-import /test/maps
+import ../test/maps
 import ./helpers { flow, flow_of, options_of, spelled, words_of }
 import ./model
 
