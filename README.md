@@ -135,6 +135,8 @@ With a time limit, the walks needn't be the fewest, or take the least time in al
 
 The proofs are about calls that return. They don't rule out a panic, and say nothing of how much time or memory a call takes. Those about uncoverable requirements build on proofs in Stet's `graph` package.
 
+These proofs pass in this folder. But `stet release` of a program that has added the package searches for them again, and for now gives up on three lemmas about prime paths, so that release fails. `stet run` isn't affected.
+
 ### Checked on every call
 The code that builds the walks isn't proved. So each plan goes through an audit, which is proved to test the rules below. A plan that broke one would panic, and never be returned.
 - Every new walk is allowed, and takes no longer than your limit.
